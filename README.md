@@ -1,0 +1,3 @@
+# Shared Contouring Service
+
+An HTTP service that contours mapping teams' orientation data by Kamb's method.

@@ -1,0 +1,18 @@
+// The people that the scenes are played by.
+import json
+import server/scenarios { TestClient, anonymous, as_user }
+
+pub fn sign_up(name: Str) -> TestClient {
+  as_user(name).with_login(anonymous().post("/join", "name={name}&password={name}+password", :form))
+}
+
+pub fn log_in(name: Str) -> TestClient {
+  as_user(name)
+    .with_login(anonymous().post("/login", "name={name}&password={name}+password", :form))
+}
+
+// Returns the new team's path.
+pub fn found_team(lead: TestClient) -> Text {
+  reply = lead.post("/teams", json.object().put("name", "{lead.name}'s team").finish())
+  "/teams/{reply.text_at("id")}"
+}

@@ -1,0 +1,17 @@
+// A mapping team, and who is in it.
+import json { Json }
+
+pub type Name = Text where not it.is_blank() and it.size <= 200, "must have 1 to 200 bytes"
+
+// A lead also manages the team's members and tablets.
+pub type Role = lead | member
+pub Role is Json
+
+// `roles` is keyed by member id.
+pub data Team { name: Name, founder: Text, roles: Map<Text, Role> }
+
+pub fn Team.new(name: Name, founder: Str) -> Team {
+  var roles = Map<Text, Role>()
+  roles[founder] = :lead
+  Team { name, founder, roles }
+}
