@@ -1,10 +1,21 @@
 // These tests run the real server on a simulated network, disk and clock.
+import tasks
 import server/access_test { Customer }
 import server/request_search
 import server/scenarios { anonymous }
-import ./clients { found_team, log_in, sign_up }
+import ./clients { add_member, found_team, log_in, sign_up }
 
 fn with_server(scenario: fn()) { scenarios.run(main, scenario) }
+
+test "a session lasts from logging in to logging out" with scenarios {
+  with_server(() => {
+    _ = sign_up("ann")
+    ann = log_in("ann")
+    expect ann.get("/teams").status() == 200
+    expect ann.post("/logout", "").status() == 204
+    expect ann.get("/teams").status() == 401
+  })
+}
 
 test "a member founds up to 20 teams, and leads them" with scenarios {
   with_server(() => {
@@ -19,17 +30,55 @@ test "a member founds up to 20 teams, and leads them" with scenarios {
   })
 }
 
+test "leads manage a team's members, and anyone but the last lead may leave" with scenarios {
+  with_server(() => {
+    (ann, bo) = (sign_up("ann"), sign_up("bo"))
+    team = found_team(ann)
+    expect bo.get("{team}/members").status() == 404
+    expect ann.put("{team}/members/bo", `{"role":"member"}`).status() == 404
+
+    bo_seat = add_member(ann, team, bo)
+    ann_seat = "{team}/members/{bo.get("{team}/members").text_at("members.0.id")}"
+    expect bo.get("/teams").text_at("teams.0.name") == "ann's team"
+    expect bo.put(bo_seat, `{"role":"lead"}`).status() == 403
+    expect bo.delete(ann_seat).status() == 403
+    expect ann.delete(ann_seat).status() == 409
+    expect ann.put(ann_seat, `{"role":"member"}`).status() == 409
+
+    expect bo.delete(bo_seat).status() == 204
+    expect bo.get("/teams").int_at("teams.size") == 0
+  })
+}
+
+test "when both leads leave at once, one has to stay" with scenarios {
+  with_server(() => {
+    leads = [sign_up("ann"), sign_up("bo")]
+    team = found_team(leads[0])
+    seats = leads.map(lead => add_member(leads[0], team, lead, "lead"))
+    statuses = simulate(only: [], () => tasks.map_index(2, i => leads[i].delete(seats[i]).status()))
+    expect statuses.has(204) and statuses.has(409)
+  })
+}
+
 // Creates one team, with a client for each way into it. The next tests find each route by
 // themselves.
 fn set_up_team(name: Str) -> Customer {
-  lead = sign_up(name)
-  _ = found_team(lead)
-  Customer { people: [lead, log_in(name)] }
+  (lead, member, spare) = (sign_up(name), sign_up("{name}-member"), sign_up("{name}-spare"))
+  team = found_team(lead)
+  _ = add_member(lead, team, member)
+  spare_seat = add_member(lead, team, spare, "lead")
+  Customer {
+    people: [lead, member],
+    refused: [(member, "PUT /teams/:team/members/:id")],
+    leavers: [(spare, lead.new_request("DELETE", spare_seat, ""))],
+  }
 }
 
 test "each route keeps teams apart" with scenarios {
   set_time_limit(5m)
-  access_test.run(with_server, set_up_team)
+
+  // A person may be in several teams, so any lead who is given their id may add them.
+  access_test.run(with_server, set_up_team, [:shared_input("PUT /teams/:team/members/:id", "id")])
 }
 
 // This sends thousands of generated requests, and fails if one breaks a rule in state.stet, causes

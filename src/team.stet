@@ -15,3 +15,11 @@ pub fn Team.new(name: Name, founder: Str) -> Team {
   roles[founder] = :lead
   Team { name, founder, roles }
 }
+
+pub fn Team.has_lead(self) -> Bool { @roles.any((_, role) => role is :lead) }
+
+pub fn Team.without(take self, member_id: Str) -> Team {
+  var rest = self
+  rest.roles.retain((id, _) => id != member_id)
+  rest
+}

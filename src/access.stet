@@ -1,0 +1,40 @@
+// Who may do what. Handlers look inside a team's rows only through these functions, and don't test
+// the caller themselves.
+import error
+import server/http
+import server/private_rows { Reader }
+import server/saved_state { Tx }
+import ./state { State }
+import ./team { Role }
+
+// A member of a team. The fields are private, so that handlers can't read a row themselves.
+pub check Viewer { reader: Reader, user_id: Text, role: Role }
+
+// Someone else's team gets 404, as if it didn't exist.
+pub fn viewer_for(state: State, caller: http.SignedIn<Text>, team_id: Str) -> Viewer {
+  claim if succeeds { state.role(result.reader.owner, caller.id) == result.role }
+
+  role = error.found(state.role(team_id, caller.id))
+  Viewer { reader: private_rows.read_as(team_id), user_id: caller.id, role }
+}
+
+// The same, for whoever a change is made for.
+pub fn writer_for(state: State, tx: Tx, team_id: Str) -> Viewer {
+  claim if succeeds { state.role(result.reader.owner, tx.user_id) == result.role }
+
+  role = error.found(state.role(team_id, tx.user_id))
+  Viewer { reader: private_rows.read_as(team_id), user_id: tx.user_id, role }
+}
+
+pub fn Viewer.team_id(self) -> Str { @reader.owner }
+
+pub fn Viewer.require_lead(self) {
+  if @role is not :lead {
+    fail error.forbidden("only a lead may do this", code: "not_a_lead")
+  }
+}
+
+// For what members may do to themselves or their own work, and leads to anyone's.
+pub fn Viewer.require_self_or_lead(self, user_id: Str) {
+  if @user_id != user_id { @require_lead() }
+}
