@@ -1,0 +1,67 @@
+// Reads an orientation file, which is CSV with a header row.
+import csv
+import error
+import ./kamb { max_readings }
+import ./orientation { Kind, Reading }
+
+const max_columns = 1_000
+
+// Returns every reading in the file, or fails with a 400 that says which line is wrong. Columns
+// other than the two angles are ignored.
+pub fn parse(file: [u8], kind: Kind) -> List<Reading> fails error.Error {
+  // Only numbers and two headings are used, so notes in a legacy encoding do no harm.
+  read_rows(file.utf8_lossy(), kind) catch csv.ParseError(problem) { fail problem.error() }
+}
+
+fn read_rows(text: Str, kind: Kind) -> List<Reading> {
+  var rows = csv.reader(text, csv.guess_separator(text))
+  rows.max_cells = max_columns
+  error.check(rows.next(), "the file is empty")
+
+  headings = rows.row.map(plain_heading)
+  direction_at = find_column(headings, kind, "dipdirection", "trend")
+  dip_at = find_column(headings, kind, "dip", "plunge")
+
+  var readings = List<Reading>()
+  while rows.next() {
+    if rows.row.all(cell => cell.is_blank()) { continue }
+
+    // An extra cell may be a decimal comma that has shifted the columns.
+    error.check(
+      rows.row.size == headings.size,
+      "line {rows.line} doesn't have a cell for each heading",
+    )
+    error.check(readings.size < max_readings, "the file has over {max_readings} readings")
+    reading = reading_of(rows.row[direction_at], rows.row[dip_at]) else fail error.bad_request(
+      "line {rows.line} needs a dip direction of 0 to 360 and a dip of 0 to 90"
+    )
+
+    readings.push(reading)
+  }
+
+  readings
+}
+
+// "Dip direction", "dip_direction" and "DipDirection" are all the same heading.
+fn plain_heading(heading: Str) -> Text {
+  heading.lower_ascii().replace(" ", "").replace("_", "").replace("-", "")
+}
+
+// A plane can't be given by trend and plunge, since those could be its pole's or its dip's.
+fn find_column(headings: [Text], kind: Kind, name: Str, name_for_lines: Str) -> Size {
+  matches =
+    headings.map(heading => heading == name or (kind is :fold_axis and heading == name_for_lines))
+  error.check(
+    matches.count(is_match => is_match) == 1,
+    "the first row must have one dip_direction and one dip, or trend and plunge for fold axes",
+  )
+
+  matches.find(true) else panic("one heading matches")
+}
+
+fn reading_of(dip_direction: Str, dip: Str) -> Reading? {
+  Reading.of_degrees(try angle_of(dip_direction), try angle_of(dip))
+}
+
+// No angle has a thousands separator, so a comma is a decimal point.
+fn angle_of(cell: Str) -> F64? { cell.trim().replace(",", ".").to_float() }

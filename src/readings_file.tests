@@ -1,0 +1,51 @@
+const two_beds: List<Reading> = [
+  Reading { dip_direction: 120, dip: 30.5 },
+  Reading { dip_direction: 0, dip: 90 },
+]
+
+test "files are read as spreadsheets and field apps write them" {
+  file = each(
+    "dip_direction,dip\n120,30.5\n360,90",
+    "\u{feff}Dip Direction,Dip\r\n 120 , 30.50\r\n\r\n000,90\r\n,\r\n",
+    "station;Dip;DipDirection\nA, east;30,5;120\nB;90;0\n",
+    "dip-direction\tdip\tnote\tnote\n120\t30.5\t\t\n0\t90\ta\tb\n",
+  )
+
+  expect parse(file, :bedding) == two_beds
+}
+
+expect parse(concat(["dip_direction,dip,site\n120,30.5,", [0xe9], "\n0,90,"]), :joint) == two_beds
+expect parse("trend,plunge\n120,30.5\n0,90\n", :fold_axis) == two_beds
+
+fn refusal(file: Str) -> Text {
+  _ = parse(file, :bedding) catch e {
+    expect e.status == 400
+    return e.public_message()
+  }
+
+  "accepted"
+}
+
+test "one bad row refuses the file, and its line is named" {
+  row = each("361,10", "-1,10", "10,90.1", "10,", "NE,10", "nan,10", "10", "10,30,5", "10,\"30")
+  expect refusal("dip_direction,dip\n1,2\n{row}\n").contains("line 3")
+}
+
+test "a file has to say which column is which" {
+  header = each("120,30", "strike,dip", "trend,plunge", "dip_direction,dip,dip")
+  expect refusal("{header}\n").contains("the first row")
+}
+
+expect refusal("") == "the file is empty"
+
+test "what's written is read back" (readings: List<Reading>) {
+  rows = readings.map(reading => "{reading.dip},{reading.dip_direction}\n")
+  expect parse("dip,dip_direction\n{rows.join("")}", :joint) == readings
+}
+
+test "any bytes are read or refused" (rest: List<u8>) {
+  _ = parse(concat([each("", "dip_direction,dip\n"), rest]), :joint) catch e {
+    expect e.status == 400
+    return
+  }
+}
