@@ -2,8 +2,9 @@
 // the caller themselves.
 import error
 import server/http
-import server/private_rows { Reader }
+import server/private_rows { Private, Reader }
 import server/saved_state { Tx }
+import ./dataset { Dataset }
 import ./state { State }
 import ./team { Role }
 
@@ -38,3 +39,19 @@ pub fn Viewer.require_lead(self) {
 pub fn Viewer.require_self_or_lead(self, user_id: Str) {
   if @user_id != user_id { @require_lead() }
 }
+
+// Looks inside a row that was found under the viewer's team.
+pub fn Viewer.open<T: Copy>(self, stored: Private<T>) -> T {
+  claim stored.owner == @reader.owner
+
+  stored.read(@reader) else panic("a row belongs to the team that it's keyed by")
+}
+
+pub fn Viewer.dataset(self, state: State, id: Str) -> Dataset {
+  @open(error.found(state.datasets.get((@team_id(), id))))
+}
+
+// Someone who may add datasets to a team.
+pub check Submitter { pub readonly team_id: Text }
+
+pub fn Viewer.submitter(self) -> Submitter { Submitter { team_id: @team_id() } }

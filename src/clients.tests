@@ -1,6 +1,7 @@
 // The people that the scenes are played by.
 import json
-import server/scenarios { TestClient, anonymous, as_user }
+import multipart
+import server/scenarios { Reply, TestClient, anonymous, as_user }
 
 pub fn sign_up(name: Str) -> TestClient {
   as_user(name).with_login(anonymous().post("/join", "name={name}&password={name}+password", :form))
@@ -23,3 +24,29 @@ pub fn add_member(lead: TestClient, team: Str, joiner: TestClient, role: Str = "
   expect lead.put(seat, json.object().put("role", role).finish()).status() == 200
   seat
 }
+
+// Posts the upload form, as a browser does.
+pub fn upload(
+  member: TestClient,
+  team: Str,
+  file: Str,
+  spacing: Str = "30",
+  kind: Str = "bedding",
+) -> Reply {
+  form = multipart.encode([
+    :field("name", "{member.name}'s outcrop"),
+    :field("kind", kind),
+    :field("spacing", spacing),
+    :file("file", "outcrop.csv", "text/csv", file),
+  ]) catch _ {
+    panic("these parts can be encoded")
+  }
+
+  member.with_header("content-type", form.content_type)
+    .call_with_bytes("POST", "{team}/datasets", form.body)
+}
+
+// Returns the path of the dataset that a submission made.
+pub fn path_of(team: Str, submitted: Reply) -> Text { "{team}/datasets/{submitted.text_at("id")}" }
+
+pub const three_beds = "dip_direction,dip\n90,30\n100,35\n270,80\n"

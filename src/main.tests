@@ -2,8 +2,8 @@
 import tasks
 import server/access_test { Customer }
 import server/request_search
-import server/scenarios { anonymous }
-import ./clients { add_member, found_team, log_in, sign_up }
+import server/scenarios { anonymous, kill, start }
+import ./clients { add_member, found_team, log_in, path_of, sign_up, three_beds, upload }
 
 fn with_server(scenario: fn()) { scenarios.run(main, scenario) }
 
@@ -60,6 +60,43 @@ test "when both leads leave at once, one has to stay" with scenarios {
   })
 }
 
+test "teammates see an upload, newest first, even after a crash" with scenarios {
+  with_server(() => {
+    (ann, bo, cy) = (sign_up("ann"), sign_up("bo"), sign_up("cy"))
+    team = found_team(ann)
+    _ = add_member(ann, team, bo)
+    dataset = path_of(team, upload(ann, team, three_beds))
+    _ = upload(bo, team, three_beds, "10", "joint")
+    expect upload(cy, team, three_beds).status() == 404
+
+    kill()
+    start([])
+    shown = bo.get(dataset)
+    expect shown.text_at("name") == "ann's outcrop" and shown.int_at("reading_count") == 3
+    expect cy.get(dataset).status() == 404
+
+    first = bo.get("{team}/datasets?limit=1")
+    expect first.text_at("datasets.0.kind") == "joint" and first.int_at("datasets.0.spacing") == 10
+    second = bo.get("{team}/datasets?limit=1&from={first.text_at("next")}")
+    expect second.text_at("datasets.0.id") == shown.text_at("id")
+  })
+}
+
+test "a bad upload says what's wrong, and saves nothing" with scenarios {
+  with_server(() => {
+    ann = sign_up("ann")
+    team = found_team(ann)
+    for spacing in ["0", "91", "2.5", ""] {
+      expect upload(ann, team, three_beds, spacing).text_at("field") == "spacing"
+    }
+
+    expect upload(ann, team, three_beds, kind: "fault").text_at("field") == "kind"
+    expect upload(ann, team, "{three_beds}10,95\n").text_at("message").contains("line 5")
+    expect upload(ann, team, "dip_direction,dip\n").status() == 400
+    expect ann.get("{team}/datasets").int_at("datasets.size") == 0
+  })
+}
+
 // Creates one team, with a client for each way into it. The next tests find each route by
 // themselves.
 fn set_up_team(name: Str) -> Customer {
@@ -67,6 +104,7 @@ fn set_up_team(name: Str) -> Customer {
   team = found_team(lead)
   _ = add_member(lead, team, member)
   spare_seat = add_member(lead, team, spare, "lead")
+  _ = upload(lead, team, three_beds, "90")
   Customer {
     people: [lead, member],
     refused: [(member, "PUT /teams/:team/members/:id")],

@@ -1,12 +1,17 @@
 // The stored data, and the rules that every change to it follows.
 import server/http
+import server/private_rows { Private }
 import server/saved_state { Tx }
 import server/store
 import ./access { Viewer }
+import ./dataset { Dataset }
+import ./orientation { Reading }
 import ./team { Role, Team }
 
 const max_teams_founded = 20
 const max_team_size = 1_000
+const max_datasets_per_team = 10_000
+const max_readings_per_team = 10_000_000
 
 data TeamIndexes { member: store.Index<Text>, founder: store.Index<Text> }
 
@@ -17,7 +22,25 @@ TeamIndexes is store.Indexes<Text, Team> {
   }
 }
 
-pub type State { teams: store.Table<Text, Team, store.InMemory, TeamIndexes> = store.Table() }
+// A team's id, and then the row's own.
+pub type Key = (Text, Text)
+
+pub data DatasetIndexes { readings_of_team: store.Index<Text> }
+
+pub DatasetIndexes is store.Indexes<Key, Private<Dataset>> {
+  fn add_keys(edit self, key: Key, stored: Private<Dataset>) {
+    @readings_of_team.add_amount(key.0, stored.read_for_index(@readings_of_team).reading_count)
+  }
+}
+
+// A `Private` row can only be looked into through access.stet, so a handler that finds the wrong
+// row can't show it. The large rows are kept on disk.
+pub type State {
+  teams: store.Table<Text, Team, store.InMemory, TeamIndexes> = store.Table(),
+  pub datasets: store.Table<Key, Private<Dataset>, store.InMemory, DatasetIndexes> = store.Table(),
+  pub readings: store.Table<Key, Private<List<Reading>>, store.OnDisk> = store.Table(),
+}
+
 pub State is store.Tables
 
 pub const database = saved_state.Database<State>.new()
@@ -65,9 +88,10 @@ pub State is saved_state.Stored {
   // saved.
   fn rules(before: State, after: State, edit tx: Tx) {
     // A new table won't compile until it's listed here.
-    State { teams: _ } = after
+    State { teams: _, datasets: _, readings: _ } = after
 
     team_rules(before, after, edit tx)
+    dataset_rules(before, after, edit tx)
   }
 }
 
@@ -95,4 +119,43 @@ fn team_rules(before: State, after: State, edit tx: Tx) {
   )
 
   tx.guard_rule("a member founds few teams", few_teams, message: "You have too many teams.")
+}
+
+fn dataset_rules(before: State, after: State, edit tx: Tx) {
+  by_own_team = after.datasets.all_changes(before.datasets, ((team_id, _), _, _) => {
+    before.role(team_id, tx.user_id) is not none
+  })
+
+  tx.guard_rule("only its team adds or removes a dataset", by_own_team)
+
+  is_fixed = after.datasets.all_changes(before.datasets, (key, old_row, new_row) => {
+    new_row is none or (old_row is none and new_row?.owner == some(key.0))
+  })
+
+  tx.guard_rule("a dataset belongs to its team, and is never edited", is_fixed)
+
+  with_dataset = after.readings.all_changes(before.readings, (key, _, _) => {
+    before.datasets.has(key) != after.datasets.has(key)
+  })
+
+  has_readings = after.datasets.all_changes(before.datasets, (key, _, new_row) => {
+    after.readings.has(key) == (new_row is not none)
+  })
+
+  tx.guard_rule("readings come and go with their dataset", with_dataset and has_readings)
+
+  within_quota = after.datasets.all_new_values(
+    before.datasets,
+    row => row.owner,
+    team_id => {
+      after.datasets.count_under(team_id) <= max_datasets_per_team
+        and after.datasets.sum_by(it => it.readings_of_team, team_id) <= max_readings_per_team
+    },
+  )
+
+  tx.guard_rule(
+    "a team keeps to its quota",
+    within_quota,
+    message: "The team has too many datasets or readings.",
+  )
 }

@@ -1,16 +1,31 @@
 // These tests break the rules in `State.rules` on purpose. The routes never do, so nothing else
 // would notice if one were weakened.
 
-// Ann leads team "t", and Bo is in it.
+// Ann leads team "t", and Bo is in it. It has dataset "d".
 fn sample() -> State {
   var state = State {}
   state.teams.put("t", Team("Moine", "ann"))
   seat(edit state, "bo", :member)
+  add_dataset(edit state, "d")
   state
 }
 
 fn seat(edit state: State, member_id: Str, role: Role) {
   _ = state.teams.update("t", team => { team.roles[member_id] = role })
+}
+
+fn add_dataset(edit state: State, id: Str, reading_count: Int = 1, owner: Str = "t") {
+  dataset = Dataset {
+    name: "Outcrop",
+    kind: :joint,
+    spacing: 90,
+    reading_count,
+    submitted_by: "ann",
+    submitted_at: Moment.epoch(),
+  }
+
+  state.datasets.put(("t", id), Private(owner, dataset))
+  state.readings.put(("t", id), Private(owner, List<Reading>()))
 }
 
 // Returns whether the rules let `user_id` make this edit to the sample.
@@ -32,4 +47,23 @@ test "only a lead changes a team" {
 test "a team has at most 1,000 members" {
   expect is_allowed("ann", state => for i in 2..1_000 { seat(edit state, "{i}", :member) })
   expect not is_allowed("ann", state => for i in 2..1_001 { seat(edit state, "{i}", :member) })
+}
+
+test "only its team adds a dataset, and nobody edits one" {
+  expect is_allowed("bo", state => add_dataset(edit state, "e"))
+  expect not is_allowed(each("cy", ""), state => add_dataset(edit state, "e"))
+  expect not is_allowed("bo", state => add_dataset(edit state, "e", owner: "u"))
+  expect not is_allowed("ann", state => add_dataset(edit state, "d", reading_count: 2))
+}
+
+test "readings come and go with their dataset" {
+  expect not is_allowed("ann", state => state.readings.remove(("t", "d")))
+  expect not is_allowed("ann", state => state.datasets.remove(("t", "d")))
+}
+
+test "a team has at most 10,000 datasets and 10,000,000 readings" {
+  expect is_allowed("ann", state => for i in 1..10_000 { add_dataset(edit state, "{i}") })
+  expect not is_allowed("ann", state => for i in 1..10_001 { add_dataset(edit state, "{i}") })
+  expect is_allowed("ann", state => for i in 0..99 { add_dataset(edit state, "{i}", 100_000) })
+  expect not is_allowed("ann", state => for i in 0..100 { add_dataset(edit state, "{i}", 100_000) })
 }

@@ -1,0 +1,46 @@
+// A set of readings that someone has submitted, with the spacing that they picked.
+import error
+import ./grid { Spacing }
+import ./kamb { ReadingCount, max_readings }
+import ./orientation { Kind, Reading }
+import ./team { Name }
+
+// Its readings are stored apart from it. `submitted_by` is a member's id.
+pub data Dataset {
+  name: Name,
+  kind: Kind,
+  spacing: Spacing,
+  reading_count: ReadingCount,
+  submitted_by: Text,
+  submitted_at: Moment,
+}
+
+// A dataset that has been checked, and not yet saved.
+pub type Submission {
+  pub readonly name: Name,
+  pub readonly kind: Kind,
+  pub readonly spacing: Spacing,
+  pub readonly readings: List<Reading>,
+}
+  claim 1 <= @readings.size <= max_readings
+
+pub fn Submission.new(
+  name: Name,
+  kind: Kind,
+  spacing: Spacing,
+  take readings: List<Reading>,
+) -> Submission {
+  error.check(1 <= readings.size <= max_readings, "a dataset has 1 to {max_readings} readings")
+  Submission { name, kind, spacing, readings }
+}
+
+pub fn Submission.to_dataset(self, submitted_by: Str, submitted_at: Moment) -> Dataset {
+  Dataset {
+    name: @name,
+    kind: @kind,
+    spacing: @spacing,
+    reading_count: @readings.size,
+    submitted_by,
+    submitted_at,
+  }
+}

@@ -1,0 +1,98 @@
+// The routes for a team's datasets.
+import error
+import json { Json }
+import multipart
+import server/http { Reply, Request, Response, SignedIn }
+import server/verbs { Verbs }
+import ./access { Submitter }
+import ./catalog
+import ./dataset { Dataset, Submission }
+import ./grid { Spacing }
+import ./orientation { Kind }
+import ./readings_file
+import ./state { State, database }
+import ./team { Name }
+
+// This leaves 200 bytes for each row of the largest dataset.
+const large_body = http.Options { max_body: 20_000_000, cpu: 2s }
+
+pub fn add_routes(edit router: http.Router<Text>) {
+  router.with(large_body, group => group.write("POST /teams/:team/datasets", upload))
+  router.read("GET /teams/:team/datasets", list)
+  router.read("GET /teams/:team/datasets/:id", show)
+}
+
+data DatasetView is Json {
+  id: Text,
+  name: Text,
+  kind: Kind,
+  spacing: Int,
+  reading_count: Int,
+  submitted_by: Text,
+  submitted_at: Moment,
+}
+
+fn view(id: Str, dataset: Dataset) -> DatasetView {
+  Dataset { name, kind, spacing, reading_count, submitted_by, submitted_at } = dataset
+  DatasetView { id, name, kind, spacing, reading_count, submitted_by, submitted_at }
+}
+
+fn upload(caller: SignedIn<Text>, request: Request, team: Str, form: multipart.Form) -> Response {
+  // Outsiders are turned away before any work is done on their file.
+  _ = access.viewer_for(database.state(), caller, team)
+  submission = request.compute(() => read_form(form))
+  database.write(request, caller, (state, tx) => {
+    (id, dataset) = catalog.submit(
+      edit state,
+      edit tx,
+      access.writer_for(state, tx, team).submitter(),
+      submission,
+    )
+    http.json_of(201, view(id, dataset))
+  })
+}
+
+fn read_form(form: multipart.Form) -> Submission {
+  name = error.check_field("name", Name.of(field(form, "name")), "must have 1 to 200 bytes")
+  kind = error.check_field(
+    "kind",
+    Kind.from_name(field(form, "kind")),
+    "must be bedding, joint or fold_axis",
+  )
+  spacing = error.check_field(
+    "spacing",
+    spacing_of(field(form, "spacing")),
+    "must be a whole number from 1 to 90",
+  )
+  file = error.check_field("file", form.file("file"), "is needed")
+  Submission(name, kind, spacing, readings_file.parse(file.content, kind))
+}
+
+fn field(form: multipart.Form, name: Str) -> Str {
+  error.check_field(name, form.fields.get(name), "is needed")
+}
+
+fn spacing_of(text: Str) -> Spacing? { Spacing.of(try text.to_int()) }
+
+type PageSize = Int where 1 <= it <= 200
+data Wanted is http.Query { from: Text = "", limit: PageSize = 50 }
+
+data DatasetPage { datasets: List<DatasetView>, next: Text? }
+DatasetPage is Json { writes_null = true }
+
+// The newest come first.
+fn list(caller: SignedIn<Text>, request: Request, team: Str, wanted: Wanted) -> DatasetPage {
+  database.read(request, state => {
+    viewer = access.viewer_for(state, caller, team)
+    rows = state.datasets.all().under(viewer.team_id()).reversed()
+    page = rows.page(wanted.from, wanted.limit, ((_, id), stored) => view(id, viewer.open(stored)))
+    DatasetPage { datasets: page.items, next: page.next }
+  })
+}
+
+fn show(caller: SignedIn<Text>, request: Request, team: Str, id: Str) -> DatasetView {
+  database.read(
+    request,
+    state => view(id, access.viewer_for(state, caller, team).dataset(state, id)),
+  )
+}
