@@ -1,16 +1,19 @@
 // A set of readings that someone has submitted, with the spacing that they picked.
 import error
+import ./fabric
 import ./grid { Spacing }
 import ./kamb { ReadingCount, max_readings }
 import ./orientation { Kind, Reading }
 import ./team { Name }
 
-// Its readings are stored apart from it. `submitted_by` is a member's id.
+// Its readings are stored apart from it. `submitted_by` is a member's id. Datasets that have the
+// same `fingerprint` have the same counts and levels.
 pub data Dataset {
   name: Name,
   kind: Kind,
   spacing: Spacing,
   reading_count: ReadingCount,
+  fingerprint: Text,
   submitted_by: Text,
   submitted_at: Moment,
 }
@@ -21,6 +24,7 @@ pub type Submission {
   pub readonly kind: Kind,
   pub readonly spacing: Spacing,
   pub readonly readings: List<Reading>,
+  pub readonly fingerprint: Text,
 }
   claim 1 <= @readings.size <= max_readings
 
@@ -31,7 +35,8 @@ pub fn Submission.new(
   take readings: List<Reading>,
 ) -> Submission {
   error.check(1 <= readings.size <= max_readings, "a dataset has 1 to {max_readings} readings")
-  Submission { name, kind, spacing, readings }
+  fingerprint = fabric.fingerprint(readings, kind, spacing)
+  Submission { name, kind, spacing, readings, fingerprint }
 }
 
 pub fn Submission.to_dataset(self, submitted_by: Str, submitted_at: Moment) -> Dataset {
@@ -40,6 +45,7 @@ pub fn Submission.to_dataset(self, submitted_by: Str, submitted_at: Moment) -> D
     kind: @kind,
     spacing: @spacing,
     reading_count: @readings.size,
+    fingerprint: @fingerprint,
     submitted_by,
     submitted_at,
   }

@@ -33,7 +33,7 @@ data DatasetView is Json {
 }
 
 fn view(id: Str, dataset: Dataset) -> DatasetView {
-  Dataset { name, kind, spacing, reading_count, submitted_by, submitted_at } = dataset
+  Dataset { name, kind, spacing, reading_count, submitted_by, submitted_at, .. } = dataset
   DatasetView { id, name, kind, spacing, reading_count, submitted_by, submitted_at }
 }
 

@@ -20,6 +20,7 @@ fn add_dataset(edit state: State, id: Str, reading_count: Int = 1, owner: Str = 
     kind: :joint,
     spacing: 90,
     reading_count,
+    fingerprint: "f",
     submitted_by: "ann",
     submitted_at: Moment.epoch(),
   }
