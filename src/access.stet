@@ -2,11 +2,14 @@
 // the caller themselves.
 import error
 import server/http
+import server/jobs
 import server/private_rows { Private, Reader }
 import server/saved_state { Tx }
 import ./dataset { Dataset }
+import ./orientation { Reading }
 import ./state { State }
 import ./team { Role }
+import ./workers { Ticket }
 
 // A member of a team. The fields are private, so that handlers can't read a row themselves.
 pub check Viewer { reader: Reader, user_id: Text, role: Role }
@@ -55,3 +58,17 @@ pub fn Viewer.dataset(self, state: State, id: Str) -> Dataset {
 pub check Submitter { pub readonly team_id: Text }
 
 pub fn Viewer.submitter(self) -> Submitter { Submitter { team_id: @team_id() } }
+
+// Returns what a job has to contour, or none if no dataset needs it any more.
+pub fn input_for(state: State, job: jobs.Job<Ticket>) -> (Dataset, List<Reading>)? {
+  Ticket { team_id, fingerprint } = job.value
+  key = try state.datasets
+    .all_with_key(it => it.contouring, (team_id, fingerprint))
+    .limit(1)
+    .keys()
+    .first()
+  reader = private_rows.read_as(team_id)
+  dataset = state.datasets.get(key)?.read(reader) else panic("it's the team's own")
+  readings = state.readings.get(key)?.read(reader) else panic("a dataset has readings")
+  (dataset, readings)
+}

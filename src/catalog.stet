@@ -1,9 +1,12 @@
-// The changes to a team's datasets, whichever route asks for them.
+// The changes to a team's datasets and contourings, whichever route or job asks for them.
+import server/jobs { Queue }
 import server/private_rows { Private }
 import server/saved_state { Tx }
 import ./access { Submitter }
+import ./contours { Contours }
 import ./dataset { Dataset, Submission }
-import ./state { State }
+import ./state { Key, State }
+import ./workers { Contourings, Ticket }
 
 // Saves a dataset, and returns it with its new id.
 pub fn submit(
@@ -16,5 +19,35 @@ pub fn submit(
   dataset = submission.to_dataset(tx.user_id, tx.now)
   state.datasets.insert((team_id, id), Private(team_id, dataset))
   state.readings.insert((team_id, id), Private(team_id, submission.readings))
+  request_contouring(edit state, edit tx, (team_id, submission.fingerprint))
   (id, dataset)
+}
+
+// Results aren't shared between teams, or one could learn what another has measured.
+fn request_contouring(edit state: State, edit tx: Tx, key: Key) {
+  // There's a job just if the team doesn't have this contouring yet, finished or not.
+  claim queue_job.calls.size == if (old state).contourings.row(key) is none { 1 } else { 0 }
+  claim state.contourings.row(key) == some((old state).contourings.row(key) else :queued)
+
+  if state.contourings.has(key) { return }
+  state.contourings.insert(key, :queued)
+  queue_job(edit tx, key)
+}
+
+fn queue_job(edit tx: Tx, key: Key) {
+  (team_id, fingerprint) = key
+  Contourings {}.add(edit tx, team_id, Ticket { team_id, fingerprint })
+}
+
+// Marks a contouring as running, or returns false if it no longer needs to run.
+pub fn begin(edit state: State, key: Key) -> Bool {
+  if state.contourings.get(key) is not (some(:queued) | some(:running)) { return false }
+  state.contourings.put(key, :running)
+  true
+}
+
+pub fn finish(edit state: State, tx: Tx, key: Key, found: Contours) {
+  if state.contourings.get(key) is not (some(:queued) | some(:running)) { return }
+  state.contourings.put(key, :done(tx.now))
+  state.results.insert(key, Private(key.0, found))
 }

@@ -1,7 +1,7 @@
 // The people that the scenes are played by.
 import json
 import multipart
-import server/scenarios { Reply, TestClient, anonymous, as_user }
+import server/scenarios { Reply, TestClient, anonymous, as_user, becomes_true }
 
 pub fn sign_up(name: Str) -> TestClient {
   as_user(name).with_login(anonymous().post("/join", "name={name}&password={name}+password", :form))
@@ -48,5 +48,9 @@ pub fn upload(
 
 // Returns the path of the dataset that a submission made.
 pub fn path_of(team: Str, submitted: Reply) -> Text { "{team}/datasets/{submitted.text_at("id")}" }
+
+pub fn await_done(member: TestClient, dataset: Str) {
+  expect becomes_true(15m, () => member.get(dataset).text_at("status") == "done")
+}
 
 pub const three_beds = "dip_direction,dip\n90,30\n100,35\n270,80\n"

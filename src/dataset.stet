@@ -18,6 +18,9 @@ pub data Dataset {
   submitted_at: Moment,
 }
 
+// How far a contouring has got. One that's done has the time that it finished.
+pub type Progress = queued | running | done(Moment)
+
 // A dataset that has been checked, and not yet saved.
 pub type Submission {
   pub readonly name: Name,

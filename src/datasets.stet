@@ -22,6 +22,8 @@ pub fn add_routes(edit router: http.Router<Text>) {
   router.read("GET /teams/:team/datasets/:id", show)
 }
 
+type Status = queued | running | done
+
 data DatasetView is Json {
   id: Text,
   name: Text,
@@ -30,11 +32,30 @@ data DatasetView is Json {
   reading_count: Int,
   submitted_by: Text,
   submitted_at: Moment,
+  status: Status,
+  finished_at: Moment?,
 }
 
-fn view(id: Str, dataset: Dataset) -> DatasetView {
-  Dataset { name, kind, spacing, reading_count, submitted_by, submitted_at, .. } = dataset
-  DatasetView { id, name, kind, spacing, reading_count, submitted_by, submitted_at }
+fn view(state: State, team_id: Str, id: Str, dataset: Dataset) -> DatasetView {
+  Dataset { name, kind, spacing, reading_count, fingerprint, submitted_by, submitted_at } = dataset
+  progress = state.contourings.get((team_id, fingerprint)) else panic("a dataset has a contouring")
+  (status, finished_at): (Status, Moment?) = match progress {
+    :queued => (:queued, none)
+    :running => (:running, none)
+    :done(at) => (:done, at)
+  }
+
+  DatasetView {
+    id,
+    name,
+    kind,
+    spacing,
+    reading_count,
+    submitted_by,
+    submitted_at,
+    status,
+    finished_at,
+  }
 }
 
 fn upload(caller: SignedIn<Text>, request: Request, team: Str, form: multipart.Form) -> Response {
@@ -48,7 +69,7 @@ fn upload(caller: SignedIn<Text>, request: Request, team: Str, form: multipart.F
       access.writer_for(state, tx, team).submitter(),
       submission,
     )
-    http.json_of(201, view(id, dataset))
+    http.json_of(201, view(state, team, id, dataset))
   })
 }
 
@@ -85,7 +106,11 @@ fn list(caller: SignedIn<Text>, request: Request, team: Str, wanted: Wanted) -> 
   database.read(request, state => {
     viewer = access.viewer_for(state, caller, team)
     rows = state.datasets.all().under(viewer.team_id()).reversed()
-    page = rows.page(wanted.from, wanted.limit, ((_, id), stored) => view(id, viewer.open(stored)))
+    page = rows.page(
+      wanted.from,
+      wanted.limit,
+      ((_, id), stored) => view(state, team, id, viewer.open(stored)),
+    )
     DatasetPage { datasets: page.items, next: page.next }
   })
 }
@@ -93,6 +118,6 @@ fn list(caller: SignedIn<Text>, request: Request, team: Str, wanted: Wanted) -> 
 fn show(caller: SignedIn<Text>, request: Request, team: Str, id: Str) -> DatasetView {
   database.read(
     request,
-    state => view(id, access.viewer_for(state, caller, team).dataset(state, id)),
+    state => view(state, team, id, access.viewer_for(state, caller, team).dataset(state, id)),
   )
 }

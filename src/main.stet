@@ -14,14 +14,20 @@ import ./accounts
 import ./datasets
 import ./state { database }
 import ./teams
+import ./workers
 
-// A team's rows can only be read through these, each of which has a claim about whom it lets in.
-claim never uses private_rows.read_as except [access.viewer_for, access.writer_for]
+// A team's rows can only be read for one of its members, or by the job that contours them.
+claim never uses private_rows.read_as except [
+  access.viewer_for,
+  access.writer_for,
+  access.input_for,
+]
 
 fn add_routes(edit router: http.Router<Text>) {
   accounts.add_routes(edit router)
   teams.add_routes(edit router)
   datasets.add_routes(edit router)
+  workers.start(edit router)
   router.health("/healthz", () => true)
 }
 
@@ -41,7 +47,8 @@ fn main() {
 
   // Check the settings first, since opening the data may upgrade it, and that can't be undone.
   http_config.validate(host)
-  with saved_state.Store = saved_state_disk.open(database, store_options) {
+  with saved_state.Store = saved_state_disk.open(database, store_options),
+      workers.Counting = workers.new_queue() {
     cores.each(config.core_count(port), _ => {
       http.serve(
         host,

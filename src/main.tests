@@ -3,7 +3,9 @@ import tasks
 import server/access_test { Customer }
 import server/request_search
 import server/scenarios { anonymous, kill, start }
-import ./clients { add_member, found_team, log_in, path_of, sign_up, three_beds, upload }
+import ./clients {
+  add_member, await_done, found_team, log_in, path_of, sign_up, three_beds, upload,
+}
 
 fn with_server(scenario: fn()) { scenarios.run(main, scenario) }
 
@@ -94,6 +96,16 @@ test "a bad upload says what's wrong, and saves nothing" with scenarios {
     expect upload(ann, team, "{three_beds}10,95\n").text_at("message").contains("line 5")
     expect upload(ann, team, "dip_direction,dip\n").status() == 400
     expect ann.get("{team}/datasets").int_at("datasets.size") == 0
+  })
+}
+
+test "an upload is queued at once, and contoured in the background" with scenarios {
+  with_server(() => {
+    ann = sign_up("ann")
+    team = found_team(ann)
+    submitted = upload(ann, team, three_beds)
+    expect submitted.status() == 201 and submitted.text_at("status") == "queued"
+    await_done(ann, path_of(team, submitted))
   })
 }
 

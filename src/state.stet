@@ -4,7 +4,8 @@ import server/private_rows { Private }
 import server/saved_state { Tx }
 import server/store
 import ./access { Viewer }
-import ./dataset { Dataset }
+import ./contours { Contours }
+import ./dataset { Dataset, Progress }
 import ./orientation { Reading }
 import ./team { Role, Team }
 
@@ -22,13 +23,14 @@ TeamIndexes is store.Indexes<Text, Team> {
   }
 }
 
-// A team's id, and then the row's own.
+// A team's id, and then a dataset's id or a contouring's fingerprint.
 pub type Key = (Text, Text)
 
-pub data DatasetIndexes { readings_of_team: store.Index<Text> }
+pub data DatasetIndexes { contouring: store.Index<Key>, readings_of_team: store.Index<Text> }
 
 pub DatasetIndexes is store.Indexes<Key, Private<Dataset>> {
   fn add_keys(edit self, key: Key, stored: Private<Dataset>) {
+    @contouring.add((key.0, stored.read_for_index(@contouring).fingerprint))
     @readings_of_team.add_amount(key.0, stored.read_for_index(@readings_of_team).reading_count)
   }
 }
@@ -39,6 +41,8 @@ pub type State {
   teams: store.Table<Text, Team, store.InMemory, TeamIndexes> = store.Table(),
   pub datasets: store.Table<Key, Private<Dataset>, store.InMemory, DatasetIndexes> = store.Table(),
   pub readings: store.Table<Key, Private<List<Reading>>, store.OnDisk> = store.Table(),
+  pub contourings: store.Table<Key, Progress> = store.Table(),
+  pub results: store.Table<Key, Private<Contours>, store.OnDisk> = store.Table(),
 }
 
 pub State is store.Tables
@@ -83,15 +87,17 @@ pub fn State.set_role(edit self, edit tx: Tx, viewer: Viewer, member_id: Str, ro
 
 pub State is saved_state.Stored {
   keeps_members = true
+  keeps_jobs = true
 
   // This runs after every change, whichever route or job made it. If a rule is broken, nothing is
   // saved.
   fn rules(before: State, after: State, edit tx: Tx) {
     // A new table won't compile until it's listed here.
-    State { teams: _, datasets: _, readings: _ } = after
+    State { teams: _, datasets: _, readings: _, contourings: _, results: _ } = after
 
     team_rules(before, after, edit tx)
     dataset_rules(before, after, edit tx)
+    contouring_rules(before, after, edit tx)
   }
 }
 
@@ -158,4 +164,27 @@ fn dataset_rules(before: State, after: State, edit tx: Tx) {
     within_quota,
     message: "The team has too many datasets or readings.",
   )
+}
+
+fn contouring_rules(before: State, after: State, edit tx: Tx) {
+  while_used = after.contourings.all_changes(before.contourings, (key, _, progress) => {
+    (progress is not none) == (after.datasets.count_by(it => it.contouring, key) > 0)
+  })
+
+  tx.guard_rule("a contouring is kept just while a dataset uses it", while_used)
+
+  only_forward = after.contourings.all_changes(before.contourings, (key, was, progress) => {
+    after.results.has(key) == (progress is some(:done(_)))
+      and (was is not some(:done(_)) or progress is none)
+  })
+
+  tx.guard_rule("a contouring that's done has a result, and stays done", only_forward)
+
+  is_fixed = after.results.all_changes(before.results, (key, old_row, new_row) => match new_row {
+    some(row) =>
+      old_row is none and row.owner == key.0 and after.contourings.get(key) is some(:done(_))
+    none => not after.contourings.has(key)
+  })
+
+  tx.guard_rule("a result belongs to its team, and is never edited", is_fixed)
 }

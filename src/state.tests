@@ -1,7 +1,9 @@
 // These tests break the rules in `State.rules` on purpose. The routes never do, so nothing else
 // would notice if one were weakened.
 
-// Ann leads team "t", and Bo is in it. It has dataset "d".
+import ./kamb { Circle }
+
+// Ann leads team "t", and Bo is in it. It has dataset "d", whose contouring "f" is done.
 fn sample() -> State {
   var state = State {}
   state.teams.put("t", Team("Moine", "ann"))
@@ -27,6 +29,12 @@ fn add_dataset(edit state: State, id: Str, reading_count: Int = 1, owner: Str = 
 
   state.datasets.put(("t", id), Private(owner, dataset))
   state.readings.put(("t", id), Private(owner, List<Reading>()))
+  if not state.contourings.has(("t", "f")) { finish(edit state, 90) }
+}
+
+fn finish(edit state: State, spacing: Int) {
+  state.contourings.put(("t", "f"), :done(Moment.epoch()))
+  state.results.put(("t", "f"), Private("t", Contours(Circle { readings: 1 }, spacing, [])))
 }
 
 // Returns whether the rules let `user_id` make this edit to the sample.
@@ -68,3 +76,16 @@ test "a team has at most 10,000 datasets and 10,000,000 readings" {
   expect is_allowed("ann", state => for i in 0..99 { add_dataset(edit state, "{i}", 100_000) })
   expect not is_allowed("ann", state => for i in 0..100 { add_dataset(edit state, "{i}", 100_000) })
 }
+
+test "a finished result is never changed, run again or lost" {
+  user_id = each("ann", "")
+  expect not is_allowed(user_id, state => finish(edit state, 45))
+  expect not is_allowed(user_id, state => state.contourings.put(("t", "f"), :queued))
+  expect not is_allowed(user_id, state => state.results.remove(("t", "f")))
+  expect not is_allowed(user_id, state => {
+    state.contourings.remove(("t", "f"))
+    state.results.remove(("t", "f"))
+  })
+}
+
+expect not is_allowed("ann", state => state.contourings.put(("t", "unused"), :queued))
