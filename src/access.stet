@@ -5,6 +5,7 @@ import server/http
 import server/jobs
 import server/private_rows { Private, Reader }
 import server/saved_state { Tx }
+import ./contours { Contours }
 import ./dataset { Dataset }
 import ./orientation { Reading }
 import ./state { State }
@@ -52,6 +53,12 @@ pub fn Viewer.open<T: Copy>(self, stored: Private<T>) -> T {
 
 pub fn Viewer.dataset(self, state: State, id: Str) -> Dataset {
   @open(error.found(state.datasets.get((@team_id(), id))))
+}
+
+pub fn Viewer.contours(self, state: State, id: Str) -> Contours {
+  stored = state.results.get((@team_id(), @dataset(state, id).fingerprint))
+    else fail error.conflict("the dataset hasn't been contoured yet", code: "not_finished")
+  @open(stored)
 }
 
 // Someone who may add datasets to a team.

@@ -53,4 +53,11 @@ pub fn await_done(member: TestClient, dataset: Str) {
   expect becomes_true(15m, () => member.get(dataset).text_at("status") == "done")
 }
 
+// Uploads a file, waits for it to be contoured, and returns the dataset's path.
+pub fn contoured(member: TestClient, team: Str, file: Str, spacing: Str = "30") -> Text {
+  dataset = path_of(team, upload(member, team, file, spacing))
+  await_done(member, dataset)
+  dataset
+}
+
 pub const three_beds = "dip_direction,dip\n90,30\n100,35\n270,80\n"

@@ -12,6 +12,7 @@ import server/saved_state_disk
 import ./access
 import ./accounts
 import ./datasets
+import ./results
 import ./state { database }
 import ./teams
 import ./workers
@@ -27,6 +28,7 @@ fn add_routes(edit router: http.Router<Text>) {
   accounts.add_routes(edit router)
   teams.add_routes(edit router)
   datasets.add_routes(edit router)
+  results.add_routes(edit router)
   workers.start(edit router)
   router.health("/healthz", () => true)
 }

@@ -4,7 +4,7 @@ import server/access_test { Customer }
 import server/request_search
 import server/scenarios { anonymous, kill, start }
 import ./clients {
-  add_member, await_done, found_team, log_in, path_of, sign_up, three_beds, upload,
+  add_member, await_done, contoured, found_team, log_in, path_of, sign_up, three_beds, upload,
 }
 
 fn with_server(scenario: fn()) { scenarios.run(main, scenario) }
@@ -116,7 +116,7 @@ fn set_up_team(name: Str) -> Customer {
   team = found_team(lead)
   _ = add_member(lead, team, member)
   spare_seat = add_member(lead, team, spare, "lead")
-  _ = upload(lead, team, three_beds, "90")
+  _ = contoured(lead, team, three_beds, "90")
   Customer {
     people: [lead, member],
     refused: [(member, "PUT /teams/:team/members/:id")],

@@ -7,6 +7,7 @@
 import cores
 import error
 import json { Json }
+import logging
 import tasks
 import server/http
 import server/jobs
@@ -76,6 +77,7 @@ fn contour(job: jobs.Job<Ticket>) -> Contours? {
   axes = compute(() => Frozen.of(fabric.axes(readings, dataset.kind).map(axis => axis.vector())))
   nodes =
     count_grid(axes, dataset.spacing, pairs_per_batch, batch => work_queue.call(Counting, batch))
+  logging.info("contoured", [("readings", "{axes.size}"), ("nodes", "{nodes.size}")])
   Contours(Circle { readings: axes.size }, dataset.spacing, nodes)
 }
 

@@ -1,0 +1,147 @@
+// Scenes that follow datasets from the upload to the result.
+import json { Json }
+import tasks
+import server/scenarios {
+  Checkpoint, becomes_true, checkpoint, kill, power_loss, set_disk_fault, start, wait,
+}
+import ./clients {
+  add_member, await_done, contoured, found_team, path_of, sign_up, three_beds, upload,
+}
+import ./main
+import ./model
+
+with scenarios
+
+fn with_server(scene: fn()) { scenarios.run(main.main, scene) }
+
+fn jobs_run(since: Checkpoint) -> Int {
+  since.log_lines().count(line => line.contains("contoured"))
+}
+
+data Parameters is Json {
+  reading_count: Int,
+  spacing: Int,
+  area_fraction: F64,
+  expected_count: F64,
+  sigma: F64,
+}
+
+data Level is Json { sigmas: Int, count: F64 }
+data Node is Json { trend: F64, plunge: F64, count: Int }
+data Result is Json { parameters: Parameters, levels: List<Level>, nodes: List<Node> }
+
+test "the result that's sent follows Kamb's rule, and has the plain model's counts" {
+  kind = each("bedding", "joint", "fold_axis")
+  pairs = List.filled_by(91, i => (F64(i * 37 % 140), F64(i * 15 % 105)))
+  rows = pairs.map(((direction, dip)) => "{direction},{dip}\n").join("")
+  with_server(() => {
+    ann = sign_up("ann")
+    team = found_team(ann)
+    dataset = path_of(team, upload(ann, team, "dip_direction,dip\n{rows}", "15", kind))
+    await_done(ann, dataset)
+    found = json.try_decode<Result>(ann.get("{dataset}/result").body) else panic("it's a result")
+
+    expect found.parameters == Parameters {
+      reading_count: 91,
+      spacing: 15,
+      area_fraction: 0.09,
+      expected_count: 8.19,
+      sigma: 2.73,
+    }
+
+    expect found.nodes.size == 24 + 24 + 20 + 16 + 12 + 8 + 1
+    for node in found.nodes {
+      expect node.count == model.count(pairs, kind != "fold_axis", node.trend, node.plunge)
+    }
+
+    peak = found.nodes.map(node => node.count).max() else 0
+    expect found.levels.size == peak * 100 / 273
+    for i, level in found.levels {
+      expect level == Level { sigmas: i + 1, count: F64((i + 1) * 273) / 100.0 }
+    }
+  })
+}
+
+test "the same readings and spacing get the same result and no new job, even after a restart" {
+  with_server(() => {
+    (ann, bo) = (sign_up("ann"), sign_up("bo"))
+    team = found_team(ann)
+    _ = add_member(ann, team, bo)
+    since = checkpoint()
+    first = ann.get("{contoured(ann, team, three_beds)}/result").body
+    kill()
+    start([])
+
+    again = upload(bo, team, "Dip;Dip direction\n80;270\n35,0;100\n30;090\n")
+    expect again.text_at("status") == "done"
+    expect bo.get("{path_of(team, again)}/result").body == first
+    wait(1m)
+    expect jobs_run(since) == 1
+
+    // Another spacing or another team has a job of its own.
+    _ = contoured(ann, team, three_beds, "45")
+    _ = contoured(bo, found_team(bo), three_beds)
+    expect jobs_run(since) == 3
+  })
+}
+
+test "teammates who submit the same readings at once share one job" {
+  with_server(() => {
+    team_members = [sign_up("ann"), sign_up("bo"), sign_up("cy")]
+    ann = team_members[0]
+    team = found_team(ann)
+    for member in team_members[1..] { _ = add_member(ann, team, member) }
+    since = checkpoint()
+    replies =
+      simulate(only: [], () => tasks.map(team_members, member => upload(member, team, three_beds)))
+    for reply in replies { await_done(ann, path_of(team, reply)) }
+    wait(10s)
+    expect jobs_run(since) == 1
+  })
+}
+
+// Each run has a different crash, power loss, full disk or failed sync.
+test "whatever fails, an accepted dataset is contoured, and correctly" {
+  set_time_limit(5m)
+  with_server(() => {
+    ann = sign_up("ann")
+    (team, calm_team) = (found_team(ann), found_team(ann))
+    expected = ann.get("{contoured(ann, calm_team, three_beds, "90")}/result").body
+    reply = simulate(() => {
+      sent = upload(ann, team, three_beds, "90")
+      wait(1s)
+      sent
+    })
+
+    saved = ann.get("{team}/datasets")
+    if reply.end is :status(201) { expect saved.text_at("datasets.0.id") == reply.text_at("id") }
+    for i in 0..saved.int_at("datasets.size") {
+      dataset = "{team}/datasets/{saved.text_at("datasets.{i}.id")}"
+      await_done(ann, dataset)
+      expect ann.get("{dataset}/result").body == expected
+    }
+  })
+}
+
+test "one team's backlog doesn't hold up another team, and outlasts a power loss" {
+  with_server(() => {
+    (ann, bo) = (sign_up("ann"), sign_up("bo"))
+    (busy_team, quiet_team) = (found_team(ann), found_team(bo))
+
+    // Counting takes no simulated time, so a slow disk is what makes the jobs pile up.
+    set_disk_fault(:slow(1s))
+    backlog = tasks.map_index(20, i => {
+      path_of(busy_team, upload(ann, busy_team, "dip_direction,dip\n{i},45\n", "90"))
+    })
+
+    _ = contoured(bo, quiet_team, three_beds)
+    waiting = backlog.filter(dataset => ann.get(dataset).text_at("status") == "queued")
+    expect waiting.size >= 10
+    expect ann.get("{waiting[waiting.size - 1]}/result").text_at("error") == "not_finished"
+
+    power_loss()
+    set_disk_fault(:ok)
+    start([])
+    for dataset in backlog { await_done(ann, dataset) }
+  })
+}
