@@ -55,10 +55,11 @@ pub fn Viewer.dataset(self, state: State, id: Str) -> Dataset {
   @open(error.found(state.datasets.get((@team_id(), id))))
 }
 
-pub fn Viewer.contours(self, state: State, id: Str) -> Contours {
-  stored = state.results.get((@team_id(), @dataset(state, id).fingerprint))
+pub fn Viewer.contoured(self, state: State, id: Str) -> (Dataset, Contours) {
+  dataset = @dataset(state, id)
+  stored = state.results.get((@team_id(), dataset.fingerprint))
     else fail error.conflict("the dataset hasn't been contoured yet", code: "not_finished")
-  @open(stored)
+  (dataset, @open(stored))
 }
 
 // Someone who may add datasets to a team.

@@ -74,7 +74,7 @@ test "the same readings and spacing get the same result and no new job, even aft
 
     again = upload(bo, team, "Dip;Dip direction\n80;270\n35,0;100\n30;090\n")
     expect again.text_at("status") == "done"
-    expect bo.get("{path_of(team, again)}/result").body == first
+    expect bo.get("{path_of(team, again)}/result").body == first.replace("ann's", "bo's")
     wait(1m)
     expect jobs_run(since) == 1
 
@@ -143,5 +143,32 @@ test "one team's backlog doesn't hold up another team, and outlasts a power loss
     set_disk_fault(:ok)
     start([])
     for dataset in backlog { await_done(ann, dataset) }
+  })
+}
+
+test "two datasets are compared node by node, each in its own sigmas" {
+  with_server(() => {
+    ann = sign_up("ann")
+    team = found_team(ann)
+
+    // Sigma is 1.5 for the nine flat beds, and 2 for the eighteen upright ones.
+    flat = contoured(ann, team, "dip_direction,dip\n{"0,0\n".repeat(9)}", "90")
+    upright = upload(ann, team, "dip_direction,dip\n{"0,90\n".repeat(18)}", "90")
+    await_done(ann, path_of(team, upright))
+
+    both = ann.get("{flat}/compare/{upright.text_at("id")}")
+    expect both.text_at("left.parameters.sigma") == "1.5" and both.int_at("right.levels.size") == 9
+    expect both.json_at("nodes.0.left") == `{"count":0,"sigmas":0}`
+    expect both.json_at("nodes.0.right") == `{"count":18,"sigmas":9}`
+    expect both.json_at("nodes.4.left") == `{"count":9,"sigmas":6}`
+    expect List.filled_by(5, i => both.int_at("nodes.{i}.difference")) == [-9, 0, -9, 0, 6]
+
+    finer = upload(ann, team, three_beds, "45")
+    await_done(ann, path_of(team, finer))
+    expect ann.get("{flat}/compare/{finer.text_at("id")}").text_at("error") == "different_spacing"
+
+    // Even a member of both teams can't reach one's dataset through the other.
+    elsewhere = upload(ann, found_team(ann), three_beds, "90")
+    expect ann.get("{flat}/compare/{elsewhere.text_at("id")}").status() == 404
   })
 }

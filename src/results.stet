@@ -1,15 +1,18 @@
 // The routes that show finished contourings.
+import error
 import format
 import json { Json }
 import server/http { Request, Response, SignedIn }
 import server/verbs { Verbs }
 import ./access
 import ./contours { Contours }
-import ./orientation { Axis, Degrees }
+import ./dataset { Dataset }
+import ./orientation { Axis, Degrees, Kind }
 import ./state { database }
 
 pub fn add_routes(edit router: http.Router<Text>) {
   router.read("GET /teams/:team/datasets/:id/result", show)
+  router.read("GET /teams/:team/datasets/:id/compare/:other", compare)
 }
 
 data Parameters is Json {
@@ -33,9 +36,18 @@ fn parameters_of(found: Contours) -> Parameters {
 }
 
 data LevelView is Json { sigmas: Int, count: F64 }
+data Summary is Json { name: Text, kind: Kind, parameters: Parameters, levels: List<LevelView> }
 
-fn levels_of(found: Contours) -> List<LevelView> {
-  found.levels.map(level => LevelView { sigmas: level.sigmas, count: level.count.to_float() })
+fn summary_of(dataset: Dataset, found: Contours) -> Summary {
+  Summary {
+    name: dataset.name,
+    kind: dataset.kind,
+    parameters: parameters_of(found),
+    levels: found.levels.map(level => LevelView {
+      sigmas: level.sigmas,
+      count: level.count.to_float(),
+    }),
+  }
 }
 
 // Where a node is on the hemisphere, and on an equal-area net of radius 1.
@@ -52,18 +64,60 @@ fn coordinate(exact: F64) -> Coordinate {
 }
 
 data NodeView is Json { place: format.Flat<Place>, count: Int }
-data ResultView is Json { parameters: Parameters, levels: List<LevelView>, nodes: List<NodeView> }
+data ResultView is Json { summary: format.Flat<Summary>, nodes: List<NodeView> }
 
 fn show(caller: SignedIn<Text>, request: Request, team: Str, id: Str) -> Response {
   database.read(request, state => {
-    found = access.viewer_for(state, caller, team).contours(state, id)
-    http.json_of(200, ResultView {
-      parameters: parameters_of(found),
-      levels: levels_of(found),
-      nodes: found.nodes.map(node => NodeView {
-        place: format.Flat(place_of(node.axis)),
-        count: node.count,
-      }),
+    (dataset, found) = access.viewer_for(state, caller, team).contoured(state, id)
+    nodes = found.nodes.map(node => NodeView {
+      place: format.Flat(place_of(node.axis)),
+      count: node.count,
+    })
+
+    http.json_of(200, ResultView { summary: format.Flat(summary_of(dataset, found)), nodes })
+  })
+}
+
+// `difference` is the left less the right, in sigmas.
+data NodePair is Json { place: format.Flat<Place>, left: Density, right: Density, difference: F64 }
+data Density is Json { count: Int, sigmas: F64 }
+data Comparison is Json { left: Summary, right: Summary, nodes: List<NodePair> }
+
+fn compare(caller: SignedIn<Text>, request: Request, team: Str, id: Str, other: Str) -> Response {
+  database.read(request, state => {
+    viewer = access.viewer_for(state, caller, team)
+    (left_dataset, left) = viewer.contoured(state, id)
+    (right_dataset, right) = viewer.contoured(state, other)
+    if left.spacing != right.spacing {
+      fail error.conflict(
+        "the spacings are {left.spacing} and {right.spacing}, so the nodes don't line up",
+        code: "different_spacing",
+      )
+    }
+
+    http.json_of(200, Comparison {
+      left: summary_of(left_dataset, left),
+      right: summary_of(right_dataset, right),
+      nodes: pair_nodes(left, right),
     })
   })
+}
+
+fn pair_nodes(left: Contours, right: Contours) -> List<NodePair> {
+  require left.nodes.map(node => node.axis) == right.nodes.map(node => node.axis)
+
+  List.filled_by(left.nodes.size, i => {
+    (on_left, on_right) = (density_at(left, i), density_at(right, i))
+    NodePair {
+      place: format.Flat(place_of(left.nodes[i].axis)),
+      left: on_left,
+      right: on_right,
+      difference: on_left.sigmas - on_right.sigmas,
+    }
+  })
+}
+
+fn density_at(found: Contours, node_index: Int) -> Density {
+  count = found.nodes[node_index].count
+  Density { count, sigmas: found.in_sigmas(count) }
 }
