@@ -55,6 +55,10 @@ pub fn Viewer.dataset(self, state: State, id: Str) -> Dataset {
   @open(error.found(state.datasets.get((@team_id(), id))))
 }
 
+pub fn Viewer.readings(self, state: State, id: Str) -> List<Reading> {
+  @open(error.found(state.readings.get((@team_id(), id))))
+}
+
 pub fn Viewer.contoured(self, state: State, id: Str) -> (Dataset, Contours) {
   dataset = @dataset(state, id)
   stored = state.results.get((@team_id(), dataset.fingerprint))

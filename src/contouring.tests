@@ -172,3 +172,30 @@ test "two datasets are compared node by node, each in its own sigmas" {
     expect ann.get("{flat}/compare/{elsewhere.text_at("id")}").status() == 404
   })
 }
+
+test "the grid, the levels and the readings download as spreadsheets" {
+  with_server(() => {
+    ann = sign_up("ann")
+    team = found_team(ann)
+
+    // Sigma is 0.75, and the circle's radius is 75.5 degrees.
+    dataset = contoured(ann, team, "dip_direction,dip\n90,90\n100,80.25\n0,0\n", "90")
+    grid = ann.get("{dataset}/grid.csv")
+    expect grid.header("content-type") == "text/csv; charset=utf-8"
+    expect grid.header("content-disposition").starts_with("attachment")
+    expect grid.body.lines() == [
+      "trend,plunge,x,y,count,sigmas,level",
+      "0,0,0,1,0,0,0",
+      "90,0,1,0,2,2.666667,2",
+      "180,0,0,-1,0,0,0",
+      "270,0,-1,0,2,2.666667,2",
+      "0,90,0,0,1,1.333333,1",
+    ]
+
+    expect ann.get("{dataset}/levels.csv").body == "level,count\r\n1,0.75\r\n2,1.5\r\n"
+
+    readings = ann.get("{dataset}/readings.csv").body
+    expect readings == "dip_direction,dip\r\n90,90\r\n100,80.25\r\n0,0\r\n"
+    expect upload(ann, team, readings, "90").text_at("status") == "done"
+  })
+}

@@ -12,6 +12,7 @@ import server/saved_state_disk
 import ./access
 import ./accounts
 import ./datasets
+import ./downloads
 import ./results
 import ./state { database }
 import ./teams
@@ -29,6 +30,7 @@ fn add_routes(edit router: http.Router<Text>) {
   teams.add_routes(edit router)
   datasets.add_routes(edit router)
   results.add_routes(edit router)
+  downloads.add_routes(edit router)
   workers.start(edit router)
   router.health("/healthz", () => true)
 }
