@@ -1,6 +1,7 @@
 // Who may do what. Handlers look inside a team's rows only through these functions, and don't test
 // the caller themselves.
 import error
+import server/api_keys
 import server/http
 import server/jobs
 import server/private_rows { Private, Reader }
@@ -70,6 +71,11 @@ pub fn Viewer.contoured(self, state: State, id: Str) -> (Dataset, Contours) {
 pub check Submitter { pub readonly team_id: Text }
 
 pub fn Viewer.submitter(self) -> Submitter { Submitter { team_id: @team_id() } }
+
+// A tablet gets no Viewer, so it can't read anything.
+pub fn tablet_for(tx: Tx, caller: http.SignedIn<Text>) -> Submitter {
+  Submitter { team_id: api_keys.team_of(tx.members, caller) else fail error.forbidden() }
+}
 
 // Returns what a job has to contour, or none if no dataset needs it any more.
 pub fn input_for(state: State, job: jobs.Job<Ticket>) -> (Dataset, List<Reading>)? {

@@ -61,3 +61,26 @@ pub fn contoured(member: TestClient, team: Str, file: Str, spacing: Str = "30") 
 }
 
 pub const three_beds = "dip_direction,dip\n90,30\n100,35\n270,80\n"
+
+pub fn create_key(lead: TestClient, team: Str) -> Reply {
+  body = json.object().put("label", "{lead.name}'s tablet").put("password", "{lead.name} password")
+  lead.post("{team}/keys", body.finish())
+}
+
+pub fn tablet_with(name: Str, key: Reply) -> TestClient {
+  as_user("{name}-tablet").with_header("authorization", "Bearer {key.text_at("key")}")
+}
+
+// Sends the same readings as `three_beds` has.
+pub fn end_day(tablet: TestClient, last_dip: Int = 80) -> Reply {
+  beds = [(90, 30), (100, 35), (270, last_dip)].map(((direction, dip)) => {
+    json.object().put("dip_direction", direction).put("dip", dip).finish()
+  })
+
+  tablet.post(
+    "/tablet/datasets",
+    """
+      \{"name":"{tablet.name}'s day","kind":"bedding","spacing":30,"readings":[{beds.join(",")}]}
+      """,
+  )
+}

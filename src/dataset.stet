@@ -6,8 +6,8 @@ import ./kamb { ReadingCount, max_readings }
 import ./orientation { Kind, Reading }
 import ./team { Name }
 
-// Its readings are stored apart from it. `submitted_by` is a member's id. Datasets that have the
-// same `fingerprint` have the same counts and levels.
+// Its readings are stored apart from it. `submitted_by` is a member's id, or "key:" and the id of a
+// tablet's key. Datasets that have the same `fingerprint` have the same counts and levels.
 pub data Dataset {
   name: Name,
   kind: Kind,

@@ -14,7 +14,7 @@ import ./state { State, database }
 import ./team { Name }
 
 // This leaves 200 bytes for each row of the largest dataset.
-const large_body = http.Options { max_body: 20_000_000, cpu: 2s }
+pub const large_body = http.Options { max_body: 20_000_000, cpu: 2s }
 
 pub fn add_routes(edit router: http.Router<Text>) {
   router.with(large_body, group => group.write("POST /teams/:team/datasets", upload))
@@ -22,9 +22,9 @@ pub fn add_routes(edit router: http.Router<Text>) {
   router.read("GET /teams/:team/datasets/:id", show)
 }
 
-type Status = queued | running | done
+pub type Status = queued | running | done
 
-data DatasetView is Json {
+pub data DatasetView is Json {
   id: Text,
   name: Text,
   kind: Kind,
@@ -36,7 +36,7 @@ data DatasetView is Json {
   finished_at: Moment?,
 }
 
-fn view(state: State, team_id: Str, id: Str, dataset: Dataset) -> DatasetView {
+pub fn view(state: State, team_id: Str, id: Str, dataset: Dataset) -> DatasetView {
   Dataset { name, kind, spacing, reading_count, fingerprint, submitted_by, submitted_at } = dataset
   progress = state.contourings.get((team_id, fingerprint)) else panic("a dataset has a contouring")
   (status, finished_at): (Status, Moment?) = match progress {

@@ -15,6 +15,7 @@ import ./datasets
 import ./downloads
 import ./results
 import ./state { database }
+import ./tablets
 import ./teams
 import ./workers
 
@@ -31,6 +32,7 @@ fn add_routes(edit router: http.Router<Text>) {
   datasets.add_routes(edit router)
   results.add_routes(edit router)
   downloads.add_routes(edit router)
+  tablets.add_routes(edit router)
   workers.start(edit router)
   router.health("/healthz", () => true)
 }

@@ -4,7 +4,8 @@ import server/access_test { Customer }
 import server/request_search
 import server/scenarios { anonymous, kill, start }
 import ./clients {
-  add_member, await_done, contoured, found_team, log_in, path_of, sign_up, three_beds, upload,
+  add_member, await_done, contoured, create_key, end_day, tablet_with, found_team, log_in, path_of,
+  sign_up, three_beds, upload,
 }
 
 fn with_server(scenario: fn()) { scenarios.run(main, scenario) }
@@ -109,6 +110,49 @@ test "an upload is queued at once, and contoured in the background" with scenari
   })
 }
 
+test "a tablet submits for its team, and can do nothing else" with scenarios {
+  with_server(() => {
+    ann = sign_up("ann")
+    team = found_team(ann)
+    key = create_key(ann, team)
+    tablet = tablet_with("ann", key)
+    dataset = path_of(team, end_day(tablet))
+    await_done(ann, dataset)
+    expect ann.get(dataset).text_at("submitted_by") == "key:{key.text_at("id")}"
+    expect upload(ann, team, three_beds).text_at("status") == "done"
+
+    expect end_day(tablet, last_dip: 91).text_at("field") == "readings[2].dip"
+    expect end_day(ann).status() == 401
+    for path in ["/teams", dataset, "{dataset}/result"] { expect tablet.get(path).status() == 401 }
+
+    expect ann.delete("{team}/keys/{key.text_at("id")}").status() == 204
+    expect end_day(tablet).status() == 401
+  })
+}
+
+test "a tablet that retries under one idempotency key adds one dataset" with scenarios {
+  with_server(() => {
+    ann = sign_up("ann")
+    team = found_team(ann)
+    tablet = tablet_with("ann", create_key(ann, team)).with_header("idempotency-key", "monday")
+    expect end_day(tablet).text_at("id") == end_day(tablet).text_at("id")
+    expect ann.get("{team}/datasets").int_at("datasets.size") == 1
+  })
+}
+
+test "a key ends when its maker stops being a lead" with scenarios {
+  with_server(() => {
+    (ann, bo) = (sign_up("ann"), sign_up("bo"))
+    team = found_team(ann)
+    seat = add_member(ann, team, bo, "lead")
+    (anns, bos) =
+      (tablet_with("ann", create_key(ann, team)), tablet_with("bo", create_key(bo, team)))
+    expect ann.put(seat, `{"role":"member"}`).status() == 200
+    expect end_day(bos).status() == 401 and end_day(anns).status() == 201
+    expect create_key(bo, team).status() == 403
+  })
+}
+
 // Creates one team, with a client for each way into it. The next tests find each route by
 // themselves.
 fn set_up_team(name: Str) -> Customer {
@@ -117,9 +161,15 @@ fn set_up_team(name: Str) -> Customer {
   _ = add_member(lead, team, member)
   spare_seat = add_member(lead, team, spare, "lead")
   _ = contoured(lead, team, three_beds, "90")
+  tablet = tablet_with(name, create_key(lead, team))
+  await_done(lead, path_of(team, end_day(tablet)))
   Customer {
-    people: [lead, member],
-    refused: [(member, "PUT /teams/:team/members/:id")],
+    people: [lead, member, tablet],
+    refused: [
+      (member, "PUT /teams/:team/members/:id"),
+      (member, "/teams/:team/keys/*"),
+      (tablet, "/teams/*"),
+    ],
     leavers: [(spare, lead.new_request("DELETE", spare_seat, ""))],
   }
 }

@@ -1,4 +1,5 @@
 // The stored data, and the rules that every change to it follows.
+import server/api_keys
 import server/http
 import server/private_rows { Private }
 import server/saved_state { Tx }
@@ -82,7 +83,15 @@ pub fn State.set_role(edit self, edit tx: Tx, viewer: Viewer, member_id: Str, ro
   }
 
   @teams.put(viewer.team_id(), changed)
-  if role != some(:lead) { tx.withhold_stored_responses(member_id) }
+  if role != some(:lead) { end_lead_rights(edit tx, viewer.team_id(), member_id) }
+}
+
+// Someone who's no longer a lead may have kept a copy of the keys that they made.
+fn end_lead_rights(edit tx: Tx, team_id: Str, member_id: Str) {
+  tx.withhold_stored_responses(member_id)
+  for key in api_keys.list(tx.members, :team(team_id)) {
+    if key.creator == member_id { api_keys.revoke(edit tx, :team(team_id), key.id) }
+  }
 }
 
 pub State is saved_state.Stored {
@@ -127,9 +136,13 @@ fn team_rules(before: State, after: State, edit tx: Tx) {
   tx.guard_rule("a member founds few teams", few_teams, message: "You have too many teams.")
 }
 
+fn is_by_tablet(tx: Tx, team_id: Str) -> Bool {
+  api_keys.list(tx.members, :team(team_id)).any(key => tx.user_id == "key:{key.id}")
+}
+
 fn dataset_rules(before: State, after: State, edit tx: Tx) {
-  by_own_team = after.datasets.all_changes(before.datasets, ((team_id, _), _, _) => {
-    before.role(team_id, tx.user_id) is not none
+  by_own_team = after.datasets.all_changes(before.datasets, ((team_id, _), old_row, _) => {
+    before.role(team_id, tx.user_id) is not none or (old_row is none and is_by_tablet(tx, team_id))
   })
 
   tx.guard_rule("only its team adds or removes a dataset", by_own_team)

@@ -60,7 +60,7 @@ test "a team has at most 1,000 members" {
 
 test "only its team adds a dataset, and nobody edits one" {
   expect is_allowed("bo", state => add_dataset(edit state, "e"))
-  expect not is_allowed(each("cy", ""), state => add_dataset(edit state, "e"))
+  expect not is_allowed(each("cy", "key:k", ""), state => add_dataset(edit state, "e"))
   expect not is_allowed("bo", state => add_dataset(edit state, "e", owner: "u"))
   expect not is_allowed("ann", state => add_dataset(edit state, "d", reading_count: 2))
 }
