@@ -199,3 +199,24 @@ test "the grid, the levels and the readings download as spreadsheets" {
     expect upload(ann, team, readings, "90").text_at("status") == "done"
   })
 }
+
+test "a teammate is told of each change of status, until they leave" {
+  with_server(() => {
+    (ann, bo) = (sign_up("ann"), sign_up("bo"))
+    team = found_team(ann)
+    seat = add_member(ann, team, bo)
+    set_disk_fault(:slow(2s))
+    dataset = path_of(team, upload(ann, team, three_beds))
+    events = bo.stream("{dataset}/events")
+    for status in ["queued", "running", "done"] {
+      expect events.next(10s).contains("changed")
+      expect bo.get(dataset).text_at("status") == status
+    }
+
+    expect ann.delete(seat).status() == 204
+    expect events.next(10s).is_closed()
+    for part in ["", "/events", "/result", "/grid.csv", "/levels.csv", "/readings.csv"] {
+      expect bo.get("{dataset}{part}").status() == 404
+    }
+  })
+}

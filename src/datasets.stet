@@ -3,6 +3,7 @@ import error
 import json { Json }
 import multipart
 import server/http { Reply, Request, Response, SignedIn }
+import server/updates
 import server/verbs { Verbs }
 import ./access { Submitter }
 import ./catalog
@@ -20,6 +21,7 @@ pub fn add_routes(edit router: http.Router<Text>) {
   router.with(large_body, group => group.write("POST /teams/:team/datasets", upload))
   router.read("GET /teams/:team/datasets", list)
   router.read("GET /teams/:team/datasets/:id", show)
+  router.stream("GET /teams/:team/datasets/:id/events", watch)
 }
 
 pub type Status = queued | running | done
@@ -120,4 +122,20 @@ fn show(caller: SignedIn<Text>, request: Request, team: Str, id: Str) -> Dataset
     request,
     state => view(state, team, id, access.viewer_for(state, caller, team).dataset(state, id)),
   )
+}
+
+// Sends a `changed` event at once, and again whenever the status changes.
+fn watch(caller: SignedIn<Text>, edit out: http.Stream, request: Request, team: Str, id: Str) {
+  _ = status_for(database.state(), caller, team, id)
+
+  // The stream ends if the watcher leaves the team.
+  updates.notify_on_change(request, caller.id, edit out, () => {
+    some(status_for(database.state(), caller, team, id)) catch error.Error { status: 404, .. } {
+      none
+    }
+  })
+}
+
+fn status_for(state: State, caller: SignedIn<Text>, team: Str, id: Str) -> Status {
+  view(state, team, id, access.viewer_for(state, caller, team).dataset(state, id)).status
 }
