@@ -2,7 +2,7 @@
 import server/jobs { Queue }
 import server/private_rows { Private }
 import server/saved_state { Tx }
-import ./access { Submitter }
+import ./access { Submitter, Viewer }
 import ./contours { Contours }
 import ./dataset { Dataset, Submission }
 import ./state { Key, State }
@@ -37,6 +37,21 @@ fn request_contouring(edit state: State, edit tx: Tx, key: Key) {
 fn queue_job(edit tx: Tx, key: Key) {
   (team_id, fingerprint) = key
   Contourings {}.add(edit tx, team_id, Ticket { team_id, fingerprint })
+}
+
+// The contouring goes with the last dataset that uses it. If its job is still waiting, that then
+// finds nothing to do.
+pub fn delete(edit state: State, viewer: Viewer, id: Str) {
+  dataset = viewer.dataset(state, id)
+  viewer.require_self_or_lead(dataset.submitted_by)
+  state.datasets.remove((viewer.team_id(), id))
+  state.readings.remove((viewer.team_id(), id))
+
+  key: Key = (viewer.team_id(), dataset.fingerprint)
+  if state.datasets.count_by(it => it.contouring, key) == 0 {
+    state.contourings.remove(key)
+    state.results.remove(key)
+  }
 }
 
 // Marks a contouring as running, or returns false if it no longer needs to run.

@@ -4,6 +4,7 @@ import tasks
 import server/scenarios {
   Checkpoint, becomes_true, checkpoint, kill, power_loss, set_disk_fault, start, wait,
 }
+import server/scenarios_disk { disk_store_rows }
 import ./clients {
   add_member, await_done, contoured, found_team, path_of, sign_up, three_beds, upload,
 }
@@ -218,5 +219,39 @@ test "a teammate is told of each change of status, until they leave" {
     for part in ["", "/events", "/result", "/grid.csv", "/levels.csv", "/readings.csv"] {
       expect bo.get("{dataset}{part}").status() == 404
     }
+  })
+}
+
+test "a submitter or a lead deletes a dataset, and a shared result stays until the last one goes" {
+  with_server(() => {
+    (ann, bo) = (sign_up("ann"), sign_up("bo"))
+    team = found_team(ann)
+    _ = add_member(ann, team, bo)
+    (anns, bos) = (contoured(ann, team, three_beds), contoured(bo, team, three_beds))
+    expect bo.delete(anns).status() == 403
+    expect bo.delete(bos).status() == 204 and bo.get(bos).status() == 404
+    expect bo.get("{anns}/result").status() == 200
+
+    expect ann.delete(contoured(bo, team, three_beds)).status() == 204
+    for name in ["readings", "contourings", "results"] { expect disk_store_rows(name).size == 1 }
+    expect ann.delete(anns).status() == 204
+    for name in ["readings", "contourings", "results"] { expect disk_store_rows(name).is_empty() }
+  })
+}
+
+test "a dataset is contoured even if its twin is deleted while their job is under way" {
+  with_server(() => {
+    ann = sign_up("ann")
+    team = found_team(ann)
+    since = checkpoint()
+    again = simulate(only: [], () => {
+      first = path_of(team, upload(ann, team, three_beds))
+      tasks.all(() => ann.delete(first), () => upload(ann, team, three_beds)).1
+    })
+
+    await_done(ann, path_of(team, again))
+    wait(10s)
+    expect ann.get("{path_of(team, again)}/result").int_at("parameters.reading_count") == 3
+    expect jobs_run(since) is 1 | 2  // The deleted one may have been counted already.
   })
 }

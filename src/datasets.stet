@@ -21,6 +21,7 @@ pub fn add_routes(edit router: http.Router<Text>) {
   router.with(large_body, group => group.write("POST /teams/:team/datasets", upload))
   router.read("GET /teams/:team/datasets", list)
   router.read("GET /teams/:team/datasets/:id", show)
+  router.write("DELETE /teams/:team/datasets/:id", delete)
   router.stream("GET /teams/:team/datasets/:id/events", watch)
 }
 
@@ -124,11 +125,18 @@ fn show(caller: SignedIn<Text>, request: Request, team: Str, id: Str) -> Dataset
   )
 }
 
+fn delete(caller: SignedIn<Text>, request: Request, team: Str, id: Str) -> Response {
+  database.write(request, caller, (state, tx) => {
+    catalog.delete(edit state, access.writer_for(state, tx, team), id)
+    http.empty(204)
+  })
+}
+
 // Sends a `changed` event at once, and again whenever the status changes.
 fn watch(caller: SignedIn<Text>, edit out: http.Stream, request: Request, team: Str, id: Str) {
   _ = status_for(database.state(), caller, team, id)
 
-  // The stream ends if the watcher leaves the team.
+  // The stream ends if the dataset is deleted, or the watcher leaves the team.
   updates.notify_on_change(request, caller.id, edit out, () => {
     some(status_for(database.state(), caller, team, id)) catch error.Error { status: 404, .. } {
       none
