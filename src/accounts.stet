@@ -3,6 +3,7 @@ import error
 import server/http { Anyone, NoLimit, Request, Response, SignedIn }
 import server/members
 import server/verbs { Verbs }
+import ./pages
 import ./state { database }
 
 pub fn add_routes(edit router: http.Router<Text>) {
@@ -22,7 +23,10 @@ fn join(_: Anyone<NoLimit>, request: Request) -> Response {
 }
 
 fn log_in(_: Anyone<NoLimit>, request: Request) -> Response {
-  members.log_in_by_name(request, database)
+  wants_page = pages.is_wanted_by(request)
+  members.log_in(request, members.login_in(request, "name"), database, (_, member) => {
+    if wants_page { http.redirect("/") } else { member.to_response() }
+  })
 }
 
 fn log_out(caller: SignedIn<Text>, request: Request) -> Response {

@@ -3,13 +3,15 @@ import error
 import json { Json }
 import multipart
 import server/http { Reply, Request, Response, SignedIn }
+import server/store
 import server/updates
 import server/verbs { Verbs }
-import ./access { Submitter }
+import ./access { Viewer }
 import ./catalog
 import ./dataset { Dataset, Submission }
 import ./grid { Spacing }
 import ./orientation { Kind }
+import ./pages
 import ./readings_file
 import ./state { State, database }
 import ./team { Name }
@@ -65,6 +67,7 @@ fn upload(caller: SignedIn<Text>, request: Request, team: Str, form: multipart.F
   // Outsiders are turned away before any work is done on their file.
   _ = access.viewer_for(database.state(), caller, team)
   submission = request.compute(() => read_form(form))
+  wants_page = pages.is_wanted_by(request)
   database.write(request, caller, (state, tx) => {
     (id, dataset) = catalog.submit(
       edit state,
@@ -72,6 +75,7 @@ fn upload(caller: SignedIn<Text>, request: Request, team: Str, form: multipart.F
       access.writer_for(state, tx, team).submitter(),
       submission,
     )
+    if wants_page { return http.redirect("/teams/{team}/upload") }
     http.json_of(201, view(state, team, id, dataset))
   })
 }
@@ -104,18 +108,16 @@ data Wanted is http.Query { from: Text = "", limit: PageSize = 50 }
 data DatasetPage { datasets: List<DatasetView>, next: Text? }
 DatasetPage is Json { writes_null = true }
 
-// The newest come first.
 fn list(caller: SignedIn<Text>, request: Request, team: Str, wanted: Wanted) -> DatasetPage {
   database.read(request, state => {
-    viewer = access.viewer_for(state, caller, team)
-    rows = state.datasets.all().under(viewer.team_id()).reversed()
-    page = rows.page(
-      wanted.from,
-      wanted.limit,
-      ((_, id), stored) => view(state, team, id, viewer.open(stored)),
-    )
+    page = newest(state, access.viewer_for(state, caller, team), wanted.from, wanted.limit)
     DatasetPage { datasets: page.items, next: page.next }
   })
+}
+
+pub fn newest(state: State, viewer: Viewer, cursor: Str, limit: Int) -> store.Page<DatasetView> {
+  rows = state.datasets.all().under(viewer.team_id()).reversed()
+  rows.page(cursor, limit, ((team_id, id), stored) => view(state, team_id, id, viewer.open(stored)))
 }
 
 fn show(caller: SignedIn<Text>, request: Request, team: Str, id: Str) -> DatasetView {

@@ -13,6 +13,7 @@ import ./access
 import ./accounts
 import ./datasets
 import ./downloads
+import ./pages
 import ./results
 import ./state { database }
 import ./tablets
@@ -33,6 +34,7 @@ fn add_routes(edit router: http.Router<Text>) {
   results.add_routes(edit router)
   downloads.add_routes(edit router)
   tablets.add_routes(edit router)
+  pages.add_routes(edit router)
   workers.start(edit router)
   router.health("/healthz", () => true)
 }

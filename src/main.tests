@@ -153,6 +153,26 @@ test "a key ends when its maker stops being a lead" with scenarios {
   })
 }
 
+test "a browser signs in, posts the upload form, and is shown the download" with scenarios {
+  with_server(() => {
+    ann = sign_up("ann")
+    team = "/teams/{ann.post("/teams", `{"name":"<Moine>"}`).text_at("id")}"
+    var browser = anonymous().with_header("accept", "text/html,*/*;q=0.8").with_cookies()
+    expect browser.get("/").contains(`action="/login"`)
+    expect browser.post("/login", "name=ann&password=ann+password").contains("{team}/upload")
+
+    posted = upload(ann.with_header("accept", "text/html,*/*;q=0.8"), team, three_beds)
+    expect posted.status() == 303 and posted.header("location") == "{team}/upload"
+    dataset = "{team}/datasets/{ann.get("{team}/datasets").text_at("datasets.0.id")}"
+    await_done(ann, dataset)
+    shown = browser.get("{team}/upload").body
+    expect shown.contains("<h1>&lt;Moine&gt;</h1>") and shown.contains("{dataset}/grid.csv")
+
+    // Another site's form can't use the cookie.
+    expect browser.post_cross_site("/logout", "").status() == 403
+  })
+}
+
 // Creates one team, with a client for each way into it. The next tests find each route by
 // themselves.
 fn set_up_team(name: Str) -> Customer {

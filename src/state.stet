@@ -1,6 +1,5 @@
 // The stored data, and the rules that every change to it follows.
 import server/api_keys
-import server/http
 import server/private_rows { Private }
 import server/saved_state { Tx }
 import server/store
@@ -56,15 +55,13 @@ pub fn State.role(self, team_id: Str, user_id: Str) -> Role? {
   team.roles.get(user_id)
 }
 
-pub fn State.teams_of(self, caller: http.SignedIn<Text>) -> List<(Text, Team)> {
-  @teams.all_with_key(it => it.member, caller.id).to_list()
+pub fn State.teams_of(self, member_id: Str) -> List<(Text, Team)> {
+  @teams.all_with_key(it => it.member, member_id).to_list()
 }
 
-fn State.team(self, viewer: Viewer) -> Team {
+pub fn State.team(self, viewer: Viewer) -> Team {
   @teams.get(viewer.team_id()) else panic("a viewer's team exists")
 }
-
-pub fn State.roles(self, viewer: Viewer) -> Map<Text, Role> { @team(viewer).roles }
 
 // Adds a team that's led by whoever the change is for, and returns its id.
 pub fn State.found_team(edit self, edit tx: Tx, name: team.Name) -> Text {

@@ -29,7 +29,7 @@ fn create(caller: SignedIn<Text>, request: Request, new: NewTeam) -> Response {
 fn list(caller: SignedIn<Text>, request: Request) -> TeamList {
   database.read(request, state => {
     TeamList {
-      teams: state.teams_of(caller).map(((id, team)) => {
+      teams: state.teams_of(caller.id).map(((id, team)) => {
         TeamView { id, name: team.name, role: team.roles[caller.id] }
       }),
     }
@@ -41,7 +41,7 @@ data MemberView is Json { id: Text, name: Text, role: Role }
 data MemberList is Json { members: List<MemberView> }
 
 fn list_members(caller: SignedIn<Text>, request: Request, team: Str) -> MemberList {
-  roles = database.read(request, state => state.roles(access.viewer_for(state, caller, team)))
+  roles = database.read(request, state => state.team(access.viewer_for(state, caller, team)).roles)
   accounts = database.members()
   MemberList {
     members: roles.map((id, role) => {

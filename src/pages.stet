@@ -1,0 +1,101 @@
+// Plain pages for a browser: signing in, and each team's upload form and latest datasets.
+import markup
+import server/http { IfSignedIn, Request, Response, SignedIn }
+import server/page
+import server/verbs { Verbs }
+import ./access
+import ./datasets { DatasetView }
+import ./state { database }
+
+const datasets_shown = 50
+
+pub fn add_routes(edit router: http.Router<Text>) {
+  router.read("GET /", home)
+  router.read("GET /teams/:team/upload", upload_page)
+}
+
+// A browser that has posted a form is sent on to a page, where a program gets JSON.
+pub fn is_wanted_by(request: Request) -> Bool {
+  request.accepts(["application/json", "text/html"]) == "text/html"
+}
+
+fn respond(title: Str, body: Html) -> Response {
+  page.html(200, """
+    <!doctype html>
+    <html lang="en">
+    <meta charset="utf-8">
+    <meta name="viewport" content="width=device-width">
+    <title>{title}</title>
+    <style>
+      body \{ font: 16px/1.5 system-ui, sans-serif; max-width: 50rem; margin: 2rem auto }
+      label \{ display: block; margin: 0.5rem 0 }
+      th, td \{ text-align: left; padding: 0.2rem 1rem 0.2rem 0 }
+    </style>
+    <h1>{title}</h1>
+    {body}
+    </html>
+    """)
+}
+
+const sign_in_form: Html = """
+  <form method="post" action="/login">
+    <label>Name <input name="name" autocomplete="username" required></label>
+    <label>Password <input name="password" type="password" required></label>
+    <button>Sign in</button>
+  </form>
+  """
+
+fn home(visitor: IfSignedIn<Text>, request: Request) -> Response {
+  caller = visitor.caller else return respond("Sign in", sign_in_form)
+  var links = List<Html>()
+  for (id, team) in database.read(request, state => state.teams_of(caller.id)) {
+    links.push("<li><a href='/teams/{id}/upload'>{team.name}</a></li>")
+  }
+
+  respond("Your teams", "<ul>{links}</ul><p>A team's lead can add you by your id, {caller.id}.</p>")
+}
+
+fn upload_page(caller: SignedIn<Text>, request: Request, team: Str) -> Response {
+  database.read(request, state => {
+    viewer = access.viewer_for(state, caller, team)
+    latest = datasets.newest(state, viewer, "", datasets_shown).items
+    respond(state.team(viewer).name, """
+      <form method="post" action="/teams/{team}/datasets" enctype="multipart/form-data">
+        <label>Name <input name="name" required></label>
+        <label>Kind <select name="kind">
+          <option value="bedding">Bedding</option>
+          <option value="joint">Joints</option>
+          <option value="fold_axis">Fold axes</option>
+        </select></label>
+        <label>Grid spacing in degrees
+          <input name="spacing" type="number" min="1" max="90" value="5" required></label>
+        <label>CSV with dip_direction and dip columns
+          <input name="file" type="file" required></label>
+        <button>Contour</button>
+      </form>
+      <h2>Latest datasets</h2>
+      <table>
+        <tr><th>Name</th><th>Kind</th><th>Readings</th><th>Spacing</th><th>Status</th><th></th></tr>
+        {latest.map(dataset => row(team, dataset))}
+      </table>
+      <p><a href="/teams/{team}/upload">Refresh</a> · <a href="/">Your teams</a></p>
+      """)
+  })
+}
+
+fn row(team_id: Str, dataset: DatasetView) -> Html {
+  var downloads: Html = ""
+  if dataset.status is :done {
+    downloads = """
+      <a href="/teams/{team_id}/datasets/{dataset.id}/grid.csv">Grid</a>
+      <a href="/teams/{team_id}/datasets/{dataset.id}/levels.csv">Levels</a>
+      """
+  }
+
+  """
+    <tr>
+      <td>{dataset.name}</td><td>{dataset.kind.name}</td><td>{dataset.reading_count}</td>
+      <td>{dataset.spacing}°</td><td>{dataset.status.name}</td><td>{downloads}</td>
+    </tr>
+    """
+}
