@@ -1,3 +1,84 @@
 # Shared Contouring Service
 
-An HTTP service that contours mapping teams' orientation data by Kamb's method.
+An HTTP service that contours mapping teams' orientation data on a lower-hemisphere net, by Kamb's
+method. For n readings the counting circle covers 9 / (n + 9) of the hemisphere, where a uniform
+fabric expects three standard deviations, and the levels are the multiples of sigma, 3n / (n + 9).
+
+## Running it
+
+    stet build
+    tmp/main
+
+It listens on `HOST` and `PORT` (127.0.0.1:8080), and keeps its data in the folder `DATA` (data/).
+Sign up, found a team, upload a file, and download its grid:
+
+    url=http://127.0.0.1:8080
+    id() { cut -d'"' -f4; }
+    curl -s -c /tmp/jar $url/join --json '{"name": "ann", "password": "a long password"}'
+    team=$url/teams/$(curl -s -b /tmp/jar $url/teams --json '{"name": "Moine"}' | id)
+    printf 'dip_direction,dip\n120,30\n115,34\n300,72\n' > /tmp/beds.csv
+    dataset=$team/datasets/$(curl -s -b /tmp/jar $team/datasets \
+      -F name=Ridge -F kind=bedding -F spacing=10 -F file=@/tmp/beds.csv | id)
+    sleep 1
+    curl -s -b /tmp/jar $dataset
+    curl -s -b /tmp/jar $dataset/grid.csv
+
+Once you're in a team, you can also sign in and upload from a browser, at `/`. To set up a tablet,
+make it a key, which is shown only once:
+
+    key=$(curl -s -b /tmp/jar $team/keys --json '{"label": "Tablet 1", "password": "a long password"}' |
+      sed 's/.*"key":"\([^"]*\)".*/\1/')
+    curl -s $url/tablet/datasets -H "Authorization: Bearer $key" -H 'Idempotency-Key: monday' --json \
+      '{"name": "Monday", "kind": "joint", "spacing": 5, "readings": [{"dip_direction": 40, "dip": 85}]}'
+
+## Routes
+
+| Route | What it does |
+|-|-|
+| `POST /join`, `/login`, `/logout`, `GET /me` | Accounts. A session is a cookie, and `/me` has your id |
+| `POST /teams`, `GET /teams` | Founds a team, which you then lead, and lists yours |
+| `GET /teams/:team/members` | Lists its members |
+| `PUT`, `DELETE /teams/:team/members/:id` | A lead gives someone a `role`, `lead` or `member`, or removes them |
+| `POST`, `GET /teams/:team/keys`, `DELETE …/keys/:id` | A lead makes, lists and revokes tablets' keys |
+| `POST /teams/:team/datasets` | Uploads a form with `name`, `kind`, `spacing` and `file` |
+| `POST /tablet/datasets` | The same from a tablet, as JSON with `readings` |
+| `GET /teams/:team/datasets` | Lists them, newest first. Pass `next` as `?from=` for the next page |
+| `GET`, `DELETE /teams/:team/datasets/:id` | One dataset, whose `status` is `queued`, `running` or `done` |
+| `GET …/:id/events` | Sends a `changed` event at once, and when the status changes |
+| `GET …/:id/result` | The parameters, the levels and the node counts |
+| `GET …/:id/grid.csv`, `levels.csv`, `readings.csv` | Spreadsheets |
+| `GET …/:id/compare/:other` | Two results of the same spacing, node by node, in counts and in sigmas |
+
+`kind` is `bedding` or `joint`, which are plotted as poles, or `fold_axis`. `spacing` is 1 to 90
+degrees. A file is CSV with `dip_direction` and `dip` columns, and up to 100,000 readings. A node's
+`x` and `y` are its place on an equal-area net of radius 1, east and north.
+
+The circle shrinks as a dataset grows, and a reading can fall between the circles of a coarse grid.
+So keep the spacing under the result's `radius_degrees`, which is 14 for 300 readings and 2.4 for
+10,000.
+
+## How it's checked
+
+**Proved,** for every size of dataset:
+- The count that a uniform fabric expects in the circle is exactly three binomial standard
+  deviations.
+- Every level of a result is a whole multiple of that deviation, and the levels are just those that
+  the highest count reaches. Both of these are about exact fractions. Sending them as decimals is
+  only tested.
+- Each reading adds one to a node or nothing, so no count is negative or over the number of readings.
+- Asking for a contouring queues one job if the team has none under that fingerprint, and otherwise
+  none. That the same readings and spacing have the same fingerprint is only tested.
+- A team's datasets, readings and results can be opened only for someone whose membership has been
+  looked up, or for a contouring job. Signing in, and the lookup itself, are only tested.
+
+**Checked as it runs,** at every change: only a team or its tablets add its datasets, only leads
+change who's in it, a finished result is never edited, and the quotas hold.
+
+**Only tested:**
+- The trigonometry and the grid, against a plain model. That includes counting a reading that's
+  exactly on the edge, despite rounding, and not one a millionth of a degree outside it.
+- That an accepted dataset is contoured through crashes, power losses and a full disk, that
+  teammates who submit at once share a job, and that teams take turns.
+- That no route lets one team see or change another's data.
+- Reading files, the downloads, the comparison and the pages.
+- The largest datasets, on the built server, by test/largest.py, which needs Python 3.

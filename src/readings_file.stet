@@ -9,8 +9,21 @@ const max_columns = 1_000
 // Returns every reading in the file, or fails with a 400 that says which line is wrong. Columns
 // other than the two angles are ignored.
 pub fn parse(file: [u8], kind: Kind) -> List<Reading> fails error.Error {
-  // Only numbers and two headings are used, so notes in a legacy encoding do no harm.
-  read_rows(file.utf8_lossy(), kind) catch csv.ParseError(problem) { fail problem.error() }
+  read_rows(ascii_of(file), kind) catch csv.ParseError(problem) { fail problem.error() }
+}
+
+const byte_order_mark = "\u{feff}"
+
+// Only numbers and two headings are used, so other columns may be in any encoding. Each byte
+// outside ASCII is replaced by a single one, where `utf8_lossy` could triple the size of a file.
+fn ascii_of(file: [u8]) -> Text {
+  bytes = (file.strip_prefix(byte_order_mark) else file).map(byte => if byte < 128 {
+    byte
+  } else {
+    u8('?')
+  })
+
+  bytes.into_text() else panic("ASCII is text")
 }
 
 fn read_rows(text: Str, kind: Kind) -> List<Reading> {

@@ -27,7 +27,7 @@ import ./state { database, State }
 const worker_count = 4
 const max_teams_at_once = 64
 
-// A batch has about this many pairs of a reading and a node, which take some 20 ms.
+// A batch has about this many pairs of a reading and a node, which take some 10 ms.
 const pairs_per_batch = 20_000_000
 
 pub data Ticket { team_id: Text, fingerprint: Text }

@@ -1,0 +1,151 @@
+#!/usr/bin/env python3
+"""Runs the built server on the largest datasets, for what a simulation can't show: real counting
+time, fairness while every worker is busy, and a real kill."""
+import concurrent.futures
+import csv
+import http.cookiejar
+import json
+import math
+import os
+import random
+import subprocess
+import time
+import urllib.error
+import urllib.request
+
+MAX_READINGS = 100_000
+WORKERS = 4
+BUSY_TEAMS = 2 * WORKERS
+
+
+class Client:
+    def __init__(self):
+        cookies = urllib.request.HTTPCookieProcessor(http.cookiejar.CookieJar())
+        self.opener = urllib.request.build_opener(urllib.request.ProxyHandler({}), cookies)
+
+    def send(self, path, body=None, content_type=None, key=None):
+        request = urllib.request.Request(os.environ["URL"] + path, body)
+        if content_type:
+            request.add_header("content-type", content_type)
+        if key:
+            request.add_header("authorization", f"Bearer {key}")
+        with self.opener.open(request, timeout=120) as reply:
+            return reply.read().decode()
+
+    def get(self, path):
+        return json.loads(self.send(path))
+
+    def post(self, path, value, key=None):
+        return json.loads(self.send(path, json.dumps(value).encode(), "application/json", key))
+
+    def found_team(self):
+        return "/teams/" + self.post("/teams", {"name": "Moine"})["id"]
+
+    def upload(self, team, rows, spacing, header="dip_direction,dip,note\n"):
+        """Returns the new dataset's path."""
+        parts = [
+            'name="name"\r\n\r\nOutcrop',
+            'name="kind"\r\n\r\nbedding',
+            f'name="spacing"\r\n\r\n{spacing}',
+            f'name="file"; filename="a.csv"\r\n\r\n{header}{rows}',
+        ]
+        body = "".join(f"--edge\r\ncontent-disposition: form-data; {part}\r\n" for part in parts)
+        form_type = "multipart/form-data; boundary=edge"
+        reply = self.send(f"{team}/datasets", f"{body}--edge--\r\n".encode("latin-1"), form_type)
+        return f"{team}/datasets/{json.loads(reply)['id']}"
+
+    def await_done(self, dataset):
+        deadline = time.monotonic() + 240
+        while self.get(dataset)["status"] != "done":
+            assert time.monotonic() < deadline, "a dataset was never contoured"
+            time.sleep(0.02)
+
+
+def rows_of(readings, note=""):
+    return "".join(f"{direction},{dip},{note}\n" for direction, dip in readings)
+
+
+def start():
+    server = subprocess.Popen([os.environ["PROGRAM"]], stdout=subprocess.PIPE)
+    assert server.stdout.readline(), "the server didn't start"
+    return server
+
+
+def vector(trend, plunge):
+    trend, plunge = math.radians(trend), math.radians(plunge)
+    return math.cos(plunge) * math.cos(trend), math.cos(plunge) * math.sin(trend), math.sin(plunge)
+
+
+def check_counts(result, readings):
+    poles = [vector(direction, dip - 90) for direction, dip in readings]
+    least_cosine = 1 - 9 / (len(readings) + 9)
+    for node in result["nodes"][::1000]:
+        north, east, down = vector(node["trend"], node["plunge"])
+        count = sum(abs(n * north + e * east + d * down) >= least_cosine for n, e, d in poles)
+        assert node["count"] == count, (node, count)
+
+
+def main():
+    rng = random.Random(1)
+    scattered = [
+        (round(rng.uniform(0, 360), 6), round(rng.uniform(0, 90), 6)) for _ in range(MAX_READINGS)
+    ]
+    server = start()
+    try:
+        ann = Client()
+        password = "a long password"
+        ann.post("/join", {"name": "ann", "password": password})
+        teams = [ann.found_team() for _ in range(BUSY_TEAMS)]
+        quiet_team = ann.found_team()
+
+        rows = rows_of(scattered)
+        with concurrent.futures.ThreadPoolExecutor(BUSY_TEAMS) as pool:
+            large = list(pool.map(lambda team: ann.upload(team, rows, 1), teams))
+        server.kill()
+        server.wait()
+
+        # The unfinished jobs all start again together. A small one has to overtake every one.
+        server = start()
+        unfinished = [dataset for dataset in large if ann.get(dataset)["status"] != "done"]
+        assert len(unfinished) > WORKERS, "there's too little work to test fairness"
+        ann.await_done(ann.upload(quiet_team, rows_of(scattered[:300]), 5))
+        assert all(ann.get(dataset)["status"] == "running" for dataset in unfinished)
+
+        # This file is close to the largest body, and its flat beds give the most levels.
+        flat = ann.upload(teams[0], rows_of([(0, 0)] * MAX_READINGS, note="x" * 194), 1)
+        for dataset in large + [flat]:
+            ann.await_done(dataset)
+
+        result = ann.get(f"{large[0]}/result")
+        check_counts(result, scattered)
+        assert ann.get(f"{large[-1]}/result") == result
+        grid = csv.DictReader(ann.send(f"{large[0]}/grid.csv").splitlines())
+        assert [int(row["count"]) for row in grid] == [node["count"] for node in result["nodes"]]
+        assert len(ann.send(f"{flat}/levels.csv").splitlines()) == 1 + (MAX_READINGS + 9) // 3
+        assert len(ann.send(f"{large[0]}/readings.csv").splitlines()) == 1 + MAX_READINGS
+        both = ann.get(f"{large[0]}/compare/{flat.split('/')[-1]}")
+        assert both["nodes"][-1]["right"]["count"] == MAX_READINGS
+
+        key = ann.post(f"{teams[0]}/keys", {"label": "Tablet", "password": password})["key"]
+        readings = [{"dip_direction": direction, "dip": dip} for direction, dip in scattered[::-1]]
+        day = {"name": "Monday", "kind": "bedding", "spacing": 1, "readings": readings}
+        assert Client().post("/tablet/datasets", day, key)["status"] == "done"
+
+        for submit_bad in [
+            lambda: ann.upload(quiet_team, rows + rows_of(scattered[:1]), 1),
+            lambda: Client().post("/tablet/datasets", {**day, "readings": readings * 2}, key),
+            lambda: ann.upload(quiet_team, "", 1, header="\xff" * 19_900_000),  # not UTF-8
+        ]:
+            try:
+                submit_bad()
+                raise AssertionError("a bad dataset was accepted")
+            except urllib.error.HTTPError as refusal:
+                assert refusal.code == 400
+
+        server.terminate()
+        assert server.wait(40) == 0, "the server didn't stop cleanly"
+    finally:
+        server.kill()
+
+
+main()
