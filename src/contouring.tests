@@ -4,7 +4,6 @@ import tasks
 import server/scenarios {
   Checkpoint, becomes_true, checkpoint, kill, power_loss, set_disk_fault, start, wait,
 }
-import server/scenarios_disk { disk_store_rows }
 import ./clients {
   add_member, await_done, contoured, found_team, path_of, sign_up, three_beds, upload,
 }
@@ -233,9 +232,14 @@ test "a submitter or a lead deletes a dataset, and a shared result stays until t
     expect bo.get("{anns}/result").status() == 200
 
     expect ann.delete(contoured(bo, team, three_beds)).status() == 204
-    for name in ["readings", "contourings", "results"] { expect disk_store_rows(name).size == 1 }
+    expect ann.get("{anns}/result").status() == 200
     expect ann.delete(anns).status() == 204
-    for name in ["readings", "contourings", "results"] { expect disk_store_rows(name).is_empty() }
+    expect ann.get("{anns}/readings.csv").status() == 404
+
+    // The result has gone too, so this needs a new job.
+    again = upload(ann, team, three_beds)
+    expect again.text_at("status") == "queued"
+    await_done(ann, path_of(team, again))
   })
 }
 
