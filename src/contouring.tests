@@ -62,6 +62,28 @@ test "the result that's sent follows Kamb's rule, and has the plain model's coun
   })
 }
 
+// All but one of the readings are on the edge of the node's circle, and the last is a millionth of
+// a degree past it. The edge is exact for 3, 9 and 63 readings, and within 1e-16 for 1,000.
+test "an uploaded reading on the circle's edge counts once, and the next one out doesn't" {
+  with_server(() => {
+    ann = sign_up("ann")
+    team = found_team(ann)
+    for (size, node, on_edge, past_edge) in [
+      (3, "0,0,", "60,60", "60,60.000001"),
+      (9, "0,40,", "180,20", "180,20.000001"),
+      (9, "90,0,", "210,0", "209.999999,0"),
+      (63, "0,60,", "60,60", "60.000001,60"),
+      (1_000, "90,40,", "94.371257,33.190122", "94.371258,33.190122"),
+    ] {
+      file = "trend,plunge\n{"{on_edge}\n".repeat(size - 1)}{past_edge}\n"
+      dataset = path_of(team, upload(ann, team, file, "20", "fold_axis"))
+      await_done(ann, dataset)
+      rows = ann.get("{dataset}/grid.csv").body.lines().filter(row => row.starts_with(node))
+      expect rows.map(row => row.split(',').get(4)?.to_int()) == [some(size - 1)]
+    }
+  })
+}
+
 test "the same readings and spacing get the same result and no new job, even after a restart" {
   with_server(() => {
     (ann, bo) = (sign_up("ann"), sign_up("bo"))

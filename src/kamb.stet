@@ -63,10 +63,28 @@ pub fn Circle.radius_degrees(self) -> F64 { @edge_cosine().to_float().acos().to_
 // those in, and widens even the smallest circle by under a hundredth of a reading's last digit.
 const edge_tolerance = 1e-12
 
-// Counts the axes that are inside or on the edge of the circle around `node`.
+// Returns whether an axis is inside or on the edge of the circle around `node`.
 //
 // A circle near the rim of the net goes on at the opposite side, where it meets the other ends of
 // axes. Taking the size of the cosine tests both ends at once, so no axis is counted twice.
+fn Circle.holds(self, axis: UnitVector, node: UnitVector) -> Bool {
+  // These don't name the tolerance, so they limit it from both sides. Rounding never loses an axis
+  // that's on the edge, and the circle is never too large by more than a part in 1e11 of the
+  // hemisphere, which is under a twentieth of a reading's last digit.
+  claim if area_reaching(axis, node) <= @area().to_float() + 1e-14 { result }
+  claim if result { area_reaching(axis, node) <= @area().to_float() + 1e-11 }
+
+  axis.dot(node).abs() >= @edge_cosine().to_float() - edge_tolerance
+}
+
+// The fraction of the hemisphere that a circle around `node` has to cover to reach the nearer end
+// of `axis`.
+spec fn area_reaching(axis: UnitVector, node: UnitVector) -> F64 {
+  cosine = axis.north * node.north + axis.east * node.east + axis.down * node.down
+  if cosine >= 0.0 { 1.0 - cosine } else { 1.0 + cosine }
+}
+
+// Counts the axes that are inside or on the edge of the circle around `node`.
 pub fn Circle.count(self, axes: [UnitVector], node: UnitVector) -> Count {
   require axes.size == @readings
 
@@ -75,8 +93,11 @@ pub fn Circle.count(self, axes: [UnitVector], node: UnitVector) -> Count {
     axis.dot(node).abs() >= @edge_cosine().to_float() - edge_tolerance
   })
 
-  least_cosine = @edge_cosine().to_float() - edge_tolerance
-  axes.count(axis => axis.dot(node).abs() >= least_cosine)
+  // No axis within the circle is missed, and none is counted twice or from outside it.
+  claim result >= axes.count(axis => area_reaching(axis, node) <= @area().to_float() + 1e-14)
+  claim result <= axes.count(axis => area_reaching(axis, node) <= @area().to_float() + 1e-11)
+
+  axes.count(axis => @holds(axis, node))
 }
 
 // Returns how many whole sigmas there are in `count`.

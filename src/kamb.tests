@@ -1,4 +1,5 @@
 import random
+import ./model
 import ./orientation { Axis, Azimuth, Inclination }
 
 fn axis(trend: Azimuth, plunge: Inclination) -> UnitVector { Axis { trend, plunge }.vector() }
@@ -44,6 +45,38 @@ test "the edge is found across the rim of the net, and obliquely" {
   // The cosine between these is cos 30 times cos 30, which is 27 / (27 + 9).
   expect count_copies(27, axis(75, 30), axis(45, 0)) == 27
   expect count_copies(27, axis(75.000001, 30), axis(45, 0)) == 0
+}
+
+// No reading is exactly on the edge of most circles, so this puts axes there, and a millionth of a
+// degree past it, along a meridian. From a plunge of 0.5, that crosses the rim of the net.
+test "the edge is found for every size of dataset" {
+  (trend, node_plunge) = (each(0.0, 123.4), each(90.0, 40.0, 0.5))
+  node = direction(trend, node_plunge)
+  for readings in 1..=max_readings {
+    (circle, radius) = (Circle { readings }, model.radius(readings))
+    expect circle.holds(direction(trend, node_plunge - radius), node)
+    expect not circle.holds(direction(trend, node_plunge - radius - 1e-6), node)
+  }
+}
+
+// Returns the end that points down, for a plunge that may be negative.
+fn direction(trend: F64, plunge: F64) -> UnitVector {
+  if plunge < 0.0 { return direction(trend + 180.0, -plunge) }
+  (around, down) = (trend.to_radians(), plunge.to_radians())
+  UnitVector { north: down.cos() * around.cos(), east: down.cos() * around.sin(), down: down.sin() }
+}
+
+// These were found by a search in 40-digit arithmetic. Each is inside its circle by under 1e-16 of
+// the hemisphere, and rounding puts it outside.
+test "a real reading on the edge of the smallest circle counts, and the next one out doesn't" {
+  (node, on_edge, past_edge) = each(
+    (axis(270, 10), axis(269.347463, 10.422422), axis(269.347462, 10.422422)),
+    (axis(0, 70), axis(357.962466, 69.686977), axis(357.962465, 69.686977)),
+    (axis(90, 80), axis(94.1102, 80.312088), axis(94.1102, 80.312089)),
+  )
+
+  expect count_copies(100_000, on_edge, node) == 100_000
+  expect count_copies(100_000, past_edge, node) == 0
 }
 
 test "a horizontal reading counts once, from either end" {

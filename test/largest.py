@@ -85,6 +85,16 @@ def check_counts(result, readings):
         assert node["count"] == count, (node, count)
 
 
+def check_edge(client, team):
+    """These beds' poles are on the edge of the smallest circle, and a millionth of a degree past
+    it. src/kamb.tests says how they were found."""
+    on_edge, past_edge = (177.962466, 20.313023), (177.962465, 20.313023)
+    dataset = client.upload(team, rows_of([on_edge] * 60_000 + [past_edge] * 40_000), 10)
+    client.await_done(dataset)
+    nodes = client.get(f"{dataset}/result")["nodes"]
+    assert {(n["trend"], n["plunge"]): n["count"] for n in nodes if n["count"]} == {(0, 70): 60_000}
+
+
 def main():
     rng = random.Random(1)
     scattered = [
@@ -125,6 +135,8 @@ def main():
         assert len(ann.send(f"{large[0]}/readings.csv").splitlines()) == 1 + MAX_READINGS
         both = ann.get(f"{large[0]}/compare/{flat.split('/')[-1]}")
         assert both["nodes"][-1]["right"]["count"] == MAX_READINGS
+
+        check_edge(ann, quiet_team)
 
         key = ann.post(f"{teams[0]}/keys", {"label": "Tablet", "password": password})["key"]
         readings = [{"dip_direction": direction, "dip": dip} for direction, dip in scattered[::-1]]
