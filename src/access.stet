@@ -10,6 +10,7 @@ import ./contours { Contours }
 import ./dataset { Dataset }
 import ./orientation { Reading }
 import ./state { State }
+import ./tally { Source }
 import ./team { Role }
 import ./workers { Ticket }
 
@@ -78,7 +79,7 @@ pub fn tablet_for(tx: Tx, caller: http.SignedIn<Text>) -> Submitter {
 }
 
 // Returns what a job has to contour, or none if no dataset needs it any more.
-pub fn input_for(state: State, job: jobs.Job<Ticket>) -> (Dataset, List<Reading>)? {
+pub fn input_for(state: State, job: jobs.Job<Ticket>) -> Source? {
   Ticket { team_id, fingerprint } = job.value
   key = try state.datasets
     .all_with_key(it => it.contouring, (team_id, fingerprint))
@@ -88,5 +89,5 @@ pub fn input_for(state: State, job: jobs.Job<Ticket>) -> (Dataset, List<Reading>
   reader = private_rows.read_as(team_id)
   dataset = state.datasets.get(key)?.read(reader) else panic("it's the team's own")
   readings = state.readings.get(key)?.read(reader) else panic("a dataset has readings")
-  (dataset, readings)
+  Source { readings, kind: dataset.kind, spacing: dataset.spacing }
 }

@@ -3,9 +3,9 @@ import server/jobs { Queue }
 import server/private_rows { Private }
 import server/saved_state { Tx }
 import ./access { Submitter, Viewer }
-import ./contours { Contours }
 import ./dataset { Dataset, Submission }
 import ./state { Key, State }
+import ./tally { Finished }
 import ./workers { Contourings, Ticket }
 
 // Saves a dataset, and returns it with its new id.
@@ -61,8 +61,9 @@ pub fn begin(edit state: State, key: Key) -> Bool {
   true
 }
 
-pub fn finish(edit state: State, tx: Tx, key: Key, found: Contours) {
+pub fn finish(edit state: State, tx: Tx, team_id: Str, finished: Finished) {
+  key: Key = (team_id, finished.fingerprint)
   if state.contourings.get(key) is not (some(:queued) | some(:running)) { return }
   state.contourings.put(key, :done(tx.now))
-  state.results.insert(key, Private(key.0, found))
+  state.results.insert(key, Private(team_id, finished.contours))
 }

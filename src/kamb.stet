@@ -67,7 +67,7 @@ const edge_tolerance = 1e-12
 //
 // A circle near the rim of the net goes on at the opposite side, where it meets the other ends of
 // axes. Taking the size of the cosine tests both ends at once, so no axis is counted twice.
-fn Circle.holds(self, axis: UnitVector, node: UnitVector) -> Bool {
+pub fn Circle.holds(self, axis: UnitVector, node: UnitVector) -> Bool {
   // These don't name the tolerance, so they limit it from both sides. Rounding never loses an axis
   // that's on the edge, and the circle is never too large by more than a part in 1e11 of the
   // hemisphere, which is under a twentieth of a reading's last digit.

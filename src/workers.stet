@@ -1,8 +1,8 @@
 // Contours datasets in the background.
 //
 // Two queues share the work. `Contourings` is saved with the dataset, so a job outlasts a restart
-// and is tried until it's done. A job does little itself: it hands its grid to the `Counting`
-// workers a batch at a time. Each team has one job under way, and so at most one batch waiting.
+// and is tried until it's done. A job does little itself: it hands its tally to the `Counting`
+// workers for each batch. Each team has one job under way, and so at most one batch waiting.
 // Teams therefore take turns batch by batch, and a small dataset isn't stuck behind large ones.
 import cores
 import error
@@ -17,12 +17,9 @@ import server/store
 import server/work_queue
 import ./access
 import ./catalog
-import ./contours { Contours, Node }
-import ./fabric
-import ./grid { Spacing }
-import ./kamb { Circle }
-import ./orientation { Axis, UnitVector }
+import ./contours { Contours }
 import ./state { database, State }
+import ./tally { Finished, Tally }
 
 const worker_count = 4
 const max_teams_at_once = 64
@@ -40,11 +37,9 @@ pub Contourings is jobs.Queue {
   Value = Ticket
 }
 
-pub data Batch { axes: Frozen<List<UnitVector>>, places: List<Axis> }
+pub locked port Counting = work_queue.Queue<Tally, Tally>
 
-pub locked port Counting = work_queue.Queue<Batch, List<Node>>
-
-pub fn new_queue() -> work_queue.Queue<Batch, List<Node>> {
+pub fn new_queue() -> work_queue.Queue<Tally, Tally> {
   work_queue.new(max_teams_at_once, reserve: 0)
 }
 
@@ -66,48 +61,32 @@ pub fn start(edit router: http.Router<Text>) {
 }
 
 // Returns none if the result is no longer wanted.
-fn contour(job: jobs.Job<Ticket>) -> Contours? {
+fn contour(job: jobs.Job<Ticket>) -> Finished? {
   key = (job.value.team_id, job.value.fingerprint)
   if not database.change(rules.no_caller(), (state, _) => catalog.begin(edit state, key)) {
     return none
   }
 
-  (dataset, readings) =
-    try store.read_state(database.state(), state => access.input_for(state, job))
-  axes = compute(() => Frozen.of(fabric.axes(readings, dataset.kind).map(axis => axis.vector())))
-  nodes =
-    count_grid(axes, dataset.spacing, pairs_per_batch, batch => work_queue.call(Counting, batch))
-  logging.info("contoured", [("readings", "{axes.size}"), ("nodes", "{nodes.size}")])
-  Contours(Circle { readings: axes.size }, dataset.spacing, nodes)
+  source = try store.read_state(database.state(), state => access.input_for(state, job))
+  var tally = compute(() => Tally(source))
+  while tally.nodes_left() > 0 { tally = work_queue.call(Counting, tally) }
+
+  // A result is saved under its own fingerprint, so any other would leave this contouring undone.
+  finished = tally.finish()
+  if finished.fingerprint != job.value.fingerprint { panic("a job gets back its own tally") }
+
+  Contours { circle, nodes, .. } = finished.contours
+  logging.info("contoured", [("readings", "{circle.readings}"), ("nodes", "{nodes.size}")])
+  finished
 }
 
-fn count_grid(
-  axes: Frozen<List<UnitVector>>,
-  spacing: Spacing,
-  batch_pairs: Int,
-  count: fn(Batch) -> List<Node> fails error.Error,
-) -> List<Node> {
-  var nodes = List<Node>()
-  for places in grid.nodes(spacing).chunks(batch_pairs.ceil_div(axes.size)) {
-    nodes.append(count(Batch { axes, places }))
-  }
-
-  nodes
-}
-
-fn count_batch(batch: Batch) -> List<Node> {
-  compute(
-    () => contours.count_nodes(Circle { readings: batch.axes.size }, batch.axes, batch.places)
-  )
-}
+fn count_batch(tally: Tally) -> Tally { compute(() => tally.advanced(pairs_per_batch)) }
 
 // Runs `work` on a helper thread, so that requests go on being served.
 fn compute<R: Copy + Owned>(work: pure fn() -> R) -> R {
   cores.compute(work) else fail error.unavailable("the contouring was interrupted")
 }
 
-fn save(edit state: State, edit tx: Tx, ticket: Ticket, found: Contours?) {
-  if found is some(result) {
-    catalog.finish(edit state, tx, (ticket.team_id, ticket.fingerprint), result)
-  }
+fn save(edit state: State, edit tx: Tx, ticket: Ticket, found: Finished?) {
+  if found is some(finished) { catalog.finish(edit state, tx, ticket.team_id, finished) }
 }
