@@ -12,6 +12,7 @@ import ./orientation { Reading }
 import ./state { State }
 import ./tally { Source }
 import ./team { Role }
+import ./validity { inside, is_own_result, is_valid }
 import ./workers { Ticket }
 
 // A member of a team. The fields are private, so that handlers can't read a row themselves.
@@ -62,6 +63,20 @@ pub fn Viewer.readings(self, state: State, id: Str) -> List<Reading> {
 }
 
 pub fn Viewer.contoured(self, state: State, id: Str) -> (Dataset, Contours) {
+  // Every route that shows a result gets it here, with the dataset that was asked for.
+  spec key = (@team_id(), id)
+  claim if succeeds { inside(state.datasets.row(key)) == some(result.0) }
+  claim if succeeds and is_valid(state) {
+    inside(state.readings.row(key)) is some(readings)
+      and is_own_result(result.1, result.0, readings)
+  }
+
+  // It's only refused if there's no such dataset, or no result yet.
+  claim if inside(state.datasets.row(key)) is some(asked)
+      and state.results.row((key.0, asked.fingerprint)) is not none {
+    succeeds
+  }
+
   dataset = @dataset(state, id)
   stored = state.results.get((@team_id(), dataset.fingerprint))
     else fail error.conflict("the dataset hasn't been contoured yet", code: "not_finished")

@@ -6,6 +6,7 @@ import ./access { Submitter, Viewer }
 import ./dataset { Dataset, Submission }
 import ./state { Key, State }
 import ./tally { Finished }
+import ./validity { is_valid }
 import ./workers { Contourings, Ticket }
 
 // Saves a dataset, and returns it with its new id.
@@ -15,6 +16,8 @@ pub fn submit(
   submitter: Submitter,
   submission: Submission,
 ) -> (Text, Dataset) {
+  claim if is_valid(old state) { is_valid(state) }
+
   (team_id, id) = (submitter.team_id, tx.new_id())
   dataset = submission.to_dataset(tx.user_id, tx.now)
   state.datasets.insert((team_id, id), Private(team_id, dataset))
@@ -28,6 +31,7 @@ fn request_contouring(edit state: State, edit tx: Tx, key: Key) {
   // There's a job just if the team doesn't have this contouring yet, finished or not.
   claim queue_job.calls.size == if (old state).contourings.row(key) is none { 1 } else { 0 }
   claim state.contourings.row(key) == some((old state).contourings.row(key) else :queued)
+  claim state.contourings.differs_only_at((old state).contourings, key)
 
   if state.contourings.has(key) { return }
   state.contourings.insert(key, :queued)
@@ -42,6 +46,8 @@ fn queue_job(edit tx: Tx, key: Key) {
 // The contouring goes with the last dataset that uses it. If its job is still waiting, that then
 // finds nothing to do.
 pub fn delete(edit state: State, viewer: Viewer, id: Str) {
+  claim if is_valid(old state) { is_valid(state) }
+
   dataset = viewer.dataset(state, id)
   viewer.require_self_or_lead(dataset.submitted_by)
   state.datasets.remove((viewer.team_id(), id))
@@ -49,6 +55,14 @@ pub fn delete(edit state: State, viewer: Viewer, id: Str) {
 
   key: Key = (viewer.team_id(), dataset.fingerprint)
   if state.datasets.count_by(it => it.contouring, key) == 0 {
+    prove every other: Key {
+      if validity.inside(state.datasets.row(other)) is some(kept) {
+        (other.0, kept.fingerprint) != key
+      }
+    } by {
+      validity.index_finds_users(state, other, key)
+    }
+
     state.contourings.remove(key)
     state.results.remove(key)
   }
@@ -62,6 +76,9 @@ pub fn begin(edit state: State, key: Key) -> Bool {
 }
 
 pub fn finish(edit state: State, tx: Tx, team_id: Str, finished: Finished) {
+  claim if is_valid(old state) { is_valid(state) }
+
+  proof validity.finished_is_named(finished)
   key: Key = (team_id, finished.fingerprint)
   if state.contourings.get(key) is not (some(:queued) | some(:running)) { return }
   state.contourings.put(key, :done(tx.now))

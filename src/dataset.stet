@@ -5,6 +5,7 @@ import ./grid { Spacing }
 import ./kamb { ReadingCount, max_readings }
 import ./orientation { Kind, Reading }
 import ./team { Name }
+import ./validity
 
 // Its readings are stored apart from it. `submitted_by` is a member's id, or "key:" and the id of a
 // tablet's key. Datasets that have the same `fingerprint` have the same counts and levels.
@@ -30,6 +31,7 @@ pub type Submission {
   pub readonly fingerprint: Text,
 }
   claim 1 <= @readings.size <= max_readings
+  claim fabric.is_fingerprint_of(@fingerprint, @readings, @kind, @spacing)
 
 pub fn Submission.new(
   name: Name,
@@ -43,6 +45,8 @@ pub fn Submission.new(
 }
 
 pub fn Submission.to_dataset(self, submitted_by: Str, submitted_at: Moment) -> Dataset {
+  claim validity.describes(result, @readings) and result.fingerprint == @fingerprint
+
   Dataset {
     name: @name,
     kind: @kind,

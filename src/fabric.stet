@@ -3,6 +3,7 @@
 import codec
 import sha256
 import ./grid { Spacing }
+import ./kamb { max_readings }
 import ./orientation { Axis, Kind, Reading }
 
 pub fn axes(readings: [Reading], kind: Kind) -> List<Axis> {
@@ -17,7 +18,21 @@ pub fn fingerprint(readings: [Reading], kind: Kind, spacing: Spacing) -> Text {
   codec.hex(sha256.sha256(hashed_bytes(axes(readings, kind), spacing)))
 }
 
+// Says that `fingerprint` returns `name`. A rule about stored rows can't just call code that isn't
+// proved to return, so this asks whether it does.
+pub spec fn is_fingerprint_of(
+  name: Str,
+  readings: List<Reading>,
+  kind: Kind,
+  spacing: Spacing,
+) -> Bool {
+  fingerprint(readings, kind, spacing) returns _
+    and (if fingerprint(readings, kind, spacing) returns made { made == name })
+}
+
 pub fn hashed_bytes(plotted: [Axis], spacing: Spacing) -> List<u8> {
+  require plotted.size <= max_readings
+
   encode(sorted_codes(plotted), spacing)
 }
 
@@ -26,6 +41,8 @@ fn sorted_codes(plotted: [Axis]) -> List<u64> { plotted.map(axis => code_of(axis
 fn code_of(axis: Axis) -> u64 { u64(axis.trend.units * (1 << 32) + axis.plunge.units) }
 
 fn encode(codes: [u64], spacing: Spacing) -> List<u8> {
+  require codes.size <= max_readings
+
   claim result.size == 1 + 8 * codes.size and result[0] == spacing
   claim every i in 0..codes.size { result.load_be64(1 + 8 * i) == codes[i] }
 
@@ -62,6 +79,8 @@ pub proof fn same_axes_have_one_fingerprint(
 // Nothing else is lost on the way to the hash. So unless SHA-256 has a collision, datasets that
 // have the same fingerprint have the same spacing, and each axis as many times.
 pub proof fn only_order_is_ignored(a: [Axis], b: [Axis], a_spacing: Spacing, b_spacing: Spacing) {
+  require a.size <= max_readings, b.size <= max_readings
+
   claim if hashed_bytes(a, a_spacing) == hashed_bytes(b, b_spacing) {
     a_spacing == b_spacing and is_permutation(a, b)
   } by {
@@ -74,6 +93,8 @@ pub proof fn only_order_is_ignored(a: [Axis], b: [Axis], a_spacing: Spacing, b_s
 }
 
 proof fn encoding_loses_nothing(a: [u64], b: [u64], a_spacing: Spacing, b_spacing: Spacing) {
+  require a.size <= max_readings, b.size <= max_readings
+
   claim if encode(a, a_spacing) == encode(b, b_spacing) { a_spacing == b_spacing and a == b }
 }
 

@@ -8,6 +8,7 @@ import ./contours { Contours }
 import ./dataset { Dataset, Progress }
 import ./orientation { Reading }
 import ./team { Role, Team }
+import ./validity { is_valid }
 
 const max_teams_founded = 20
 const max_team_size = 1_000
@@ -46,6 +47,8 @@ pub type State {
 }
 
 pub State is store.Tables
+
+pub proof fn new_state_is_valid() { claim is_valid(State {}) }
 
 pub const database = saved_state.Database<State>.new()
 
@@ -104,6 +107,11 @@ pub State is saved_state.Stored {
     team_rules(before, after, edit tx)
     dataset_rules(before, after, edit tx)
     contouring_rules(before, after, edit tx)
+
+    // This never runs. It's proved of every route and job.
+    if not tx.skips_proof {
+      proved require if is_valid(before) { is_valid(after) }
+    }
   }
 }
 

@@ -10,7 +10,9 @@ import ./orientation { Axis, Kind, Reading, UnitVector }
 pub data Source { readings: List<Reading>, kind: Kind, spacing: Spacing }
   where 1 <= readings.size <= max_readings
 
-pub fn Source.fingerprint(self) -> Text { fabric.fingerprint(@readings, @kind, @spacing) }
+pub spec fn Source.has_fingerprint(self, name: Str) -> Bool {
+  fabric.is_fingerprint_of(name, @readings, @kind, @spacing)
+}
 
 fn Source.circle(self) -> Circle { Circle { readings: @readings.size } }
 
@@ -18,15 +20,25 @@ fn Source.axes(self) -> List<Axis> { fabric.axes(@readings, @kind) }
 
 fn Source.vectors(self) -> List<UnitVector> { @axes().map(axis => axis.vector()) }
 
-spec fn Source.hashed_bytes(self) -> List<u8> { fabric.hashed_bytes(@axes(), @spacing) }
+// Says that their fingerprints are hashes of the same bytes.
+pub spec fn hash_same_bytes(a: Source, b: Source) -> Bool {
+  opaque
+  fabric.hashed_bytes(a.axes(), a.spacing) == fabric.hashed_bytes(b.axes(), b.spacing)
+}
 
 // Says that `found` is the result for `source`.
 pub spec fn is_result_of(found: Contours, source: Source) -> Bool {
+  opaque
   found.circle.readings == source.readings.size
     and found.spacing == source.spacing
-    and found.nodes.map(node => node.axis) == grid.nodes(source.spacing)
+    and is_whole_grid(found.nodes.map(node => node.axis), source.spacing)
     and every node in found.nodes { node.count == count_around(node.axis, source) }
     and found.levels == found.circle.levels(found.peak())
+}
+
+// This is worded as `fabric.is_fingerprint_of` is, and for the same reason.
+spec fn is_whole_grid(places: [Axis], spacing: Spacing) -> Bool {
+  grid.nodes(spacing) returns _ and (if grid.nodes(spacing) returns all { places == all })
 }
 
 spec fn count_around(node: Axis, source: Source) -> Int {
@@ -37,10 +49,13 @@ spec fn count_around(node: Axis, source: Source) -> Int {
 
 // Datasets that have the same axes and spacing have the same result.
 pub proof fn same_axes_have_one_result(found: Contours, a: Source, b: Source) {
-  claim if a.hashed_bytes() == b.hashed_bytes() and is_result_of(found, a) {
-    is_result_of(found, b)
-  } by {
+  claim if hash_same_bytes(a, b) and is_result_of(found, a) { is_result_of(found, b) } by {
     fabric.only_order_is_ignored(a.axes(), b.axes(), a.spacing, b.spacing)
+    prove a.spacing == b.spacing and is_permutation(a.axes(), b.axes()) by {
+      unfold hash_same_bytes(a, b)
+    }
+
+    prove a.circle() == b.circle()
     prove every node in found.nodes {
       count_around(node.axis, a) == count_around(node.axis, b)
     } by {
@@ -65,9 +80,9 @@ pub type Tally {
   places: Frozen<List<Axis>>,
   nodes: List<Node>,
 }
-  claim @fingerprint == @source.fingerprint()
+  claim @source.has_fingerprint(@fingerprint)
   claim @circle == @source.circle() and @spacing == @source.spacing
-  claim identical(@axes.value, @source.vectors()) and @places.value == grid.nodes(@spacing)
+  claim identical(@axes.value, @source.vectors()) and is_whole_grid(@places.value, @spacing)
   claim @nodes.size <= @places.size
   claim every i, node in @nodes {
     node.axis == @places[i] and node.count == count_around(node.axis, @source)
@@ -76,7 +91,7 @@ pub type Tally {
 pub fn Tally.new(source: Source) -> Tally {
   Tally {
     source: proof_only(source),
-    fingerprint: source.fingerprint(),
+    fingerprint: fabric.fingerprint(source.readings, source.kind, source.spacing),
     circle: source.circle(),
     spacing: source.spacing,
     axes: Frozen.of(source.vectors()),
@@ -106,7 +121,7 @@ pub type Finished {
   pub readonly fingerprint: Text,
   pub readonly contours: Contours,
 }
-  claim @fingerprint == @source.fingerprint() and is_result_of(@contours, @source)
+  claim @source.has_fingerprint(@fingerprint) and is_result_of(@contours, @source)
 
 pub fn Tally.finish(self) -> Finished {
   require @nodes_left() == 0
