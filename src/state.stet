@@ -121,7 +121,8 @@ fn team_rules(before: State, after: State, edit tx: Tx) {
     before.role(id, tx.user_id) is some(:lead) or new_team == some(was.without(tx.user_id))
   })
 
-  tx.guard_rule("only a lead changes a team, though anyone may leave it", by_leads)
+  kept_by_leads = tx.keeps_rule("only a lead changes a team, though anyone may leave it", by_leads)
+  proved require kept_by_leads
 
   // A request may break the rest. They have messages, so it gets 409 and not 500.
   is_led = after.teams.all_changes(before.teams, (_, _, team) => team?.has_lead() == true)
@@ -152,11 +153,20 @@ fn dataset_rules(before: State, after: State, edit tx: Tx) {
 
   tx.guard_rule("only its team adds or removes a dataset", by_own_team)
 
+  // A proof can't tell whose key a tablet has, so this is the part of that rule that's proved.
+  by_members = after.datasets.all_changes(before.datasets, ((team_id, _), old_row, _) => {
+    old_row is none or before.role(team_id, tx.user_id) is not none
+  })
+
+  kept_by_members = tx.keeps_rule("only a member of its team removes a dataset", by_members)
+  proved require kept_by_members
+
   is_fixed = after.datasets.all_changes(before.datasets, (key, old_row, new_row) => {
     new_row is none or (old_row is none and new_row?.owner == some(key.0))
   })
 
-  tx.guard_rule("a dataset belongs to its team, and is never edited", is_fixed)
+  kept_fixed = tx.keeps_rule("a dataset belongs to its team, and is never edited", is_fixed)
+  proved require kept_fixed
 
   with_dataset = after.readings.all_changes(before.readings, (key, _, _) => {
     before.datasets.has(key) != after.datasets.has(key)
@@ -166,7 +176,9 @@ fn dataset_rules(before: State, after: State, edit tx: Tx) {
     after.readings.has(key) == (new_row is not none)
   })
 
-  tx.guard_rule("readings come and go with their dataset", with_dataset and has_readings)
+  kept_together =
+    tx.keeps_rule("readings come and go with their dataset", with_dataset and has_readings)
+  proved require kept_together
 
   within_quota = after.datasets.all_new_values(
     before.datasets,
@@ -197,6 +209,9 @@ fn contouring_rules(before: State, after: State, edit tx: Tx) {
   })
 
   tx.guard_rule("a contouring that's done has a result, and stays done", only_forward)
+  if not tx.skips_proof {
+    proved require if is_valid(before) { only_forward }
+  }
 
   is_fixed = after.results.all_changes(before.results, (key, old_row, new_row) => match new_row {
     some(row) =>
@@ -204,5 +219,6 @@ fn contouring_rules(before: State, after: State, edit tx: Tx) {
     none => not after.contourings.has(key)
   })
 
-  tx.guard_rule("a result belongs to its team, and is never edited", is_fixed)
+  kept_fixed = tx.keeps_rule("a result belongs to its team, and is never edited", is_fixed)
+  proved require kept_fixed
 }

@@ -65,6 +65,18 @@ test "only its team adds a dataset, and nobody edits one" {
   expect not is_allowed("ann", state => add_dataset(edit state, "d", reading_count: 2))
 }
 
+fn remove_everything(edit state: State) {
+  state.datasets.remove(("t", "d"))
+  state.readings.remove(("t", "d"))
+  state.contourings.remove(("t", "f"))
+  state.results.remove(("t", "f"))
+}
+
+test "only a member removes a dataset" {
+  expect is_allowed("bo", state => remove_everything(edit state))
+  expect not is_allowed(each("cy", "key:k", ""), state => remove_everything(edit state))
+}
+
 test "readings come and go with their dataset" {
   expect not is_allowed("ann", state => state.readings.remove(("t", "d")))
   expect not is_allowed("ann", state => state.datasets.remove(("t", "d")))

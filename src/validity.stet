@@ -10,7 +10,10 @@ import ./state { Key, State }
 import ./tally { Finished, Source, hash_same_bytes, is_result_of }
 
 pub spec fn is_valid(state: State) -> Bool {
-  datasets_match_readings(state) and datasets_have_contourings(state) and results_match_keys(state)
+  datasets_match_readings(state)
+    and datasets_have_contourings(state)
+    and results_match_keys(state)
+    and results_are_done(state)
 }
 
 // Looks inside a row, whoever owns it.
@@ -39,6 +42,12 @@ pub spec fn datasets_have_contourings(state: State) -> Bool {
     if inside(state.datasets.row(key)) is some(dataset) {
       state.contourings.row((key.0, dataset.fingerprint)) is not none
     }
+  }
+}
+
+spec fn results_are_done(state: State) -> Bool {
+  every key: Key {
+    (state.results.row(key) is not none) == (state.contourings.row(key) is some(:done(_)))
   }
 }
 
