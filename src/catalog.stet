@@ -6,7 +6,7 @@ import ./access { Submitter, Viewer }
 import ./dataset { Dataset, Submission }
 import ./state { Key, State }
 import ./tally { Finished }
-import ./validity { is_valid }
+import ./validity { inside, is_valid }
 import ./workers { Contourings, Ticket }
 
 // Saves a dataset, and returns it with its new id.
@@ -17,6 +17,24 @@ pub fn submit(
   submission: Submission,
 ) -> (Text, Dataset) {
   claim if is_valid(old state) { is_valid(state) }
+
+  // What's saved is what was submitted.
+  spec saved = (submitter.team_id, result.0)
+  claim inside(state.datasets.row(saved)) == some(result.1)
+  claim inside(state.readings.row(saved)) == some(submission.readings)
+  claim result.1.kind == submission.kind and result.1.spacing == submission.spacing
+
+  // A job is queued if the team has no such contouring, and never if one of its datasets has the
+  // same fingerprint.
+  spec contouring = (submitter.team_id, submission.fingerprint)
+  claim queue_job.calls.size == if (old state).contourings.row(contouring) is none { 1 } else { 0 }
+  claim every twin: Key {
+    if is_valid(old state)
+        and inside((old state).datasets.row(twin)) is some(earlier)
+        and (twin.0, earlier.fingerprint) == contouring {
+      queue_job never called
+    }
+  }
 
   (team_id, id) = (submitter.team_id, tx.new_id())
   dataset = submission.to_dataset(tx.user_id, tx.now)
@@ -39,6 +57,8 @@ fn request_contouring(edit state: State, edit tx: Tx, key: Key) {
 }
 
 fn queue_job(edit tx: Tx, key: Key) {
+  claim Queue.add.calls.size == 1
+
   (team_id, fingerprint) = key
   Contourings {}.add(edit tx, team_id, Ticket { team_id, fingerprint })
 }
@@ -56,9 +76,7 @@ pub fn delete(edit state: State, viewer: Viewer, id: Str) {
   key: Key = (viewer.team_id(), dataset.fingerprint)
   if state.datasets.count_by(it => it.contouring, key) == 0 {
     prove every other: Key {
-      if validity.inside(state.datasets.row(other)) is some(kept) {
-        (other.0, kept.fingerprint) != key
-      }
+      if inside(state.datasets.row(other)) is some(kept) { (other.0, kept.fingerprint) != key }
     } by {
       validity.index_finds_users(state, other, key)
     }
@@ -70,6 +88,9 @@ pub fn delete(edit state: State, viewer: Viewer, id: Str) {
 
 // Marks a contouring as running, or returns false if it no longer needs to run.
 pub fn begin(edit state: State, key: Key) -> Bool {
+  // A spare job, which a deleted twin can leave behind, finds its contouring done or gone.
+  claim result == ((old state).contourings.row(key) is some(:queued) | some(:running))
+
   if state.contourings.get(key) is not (some(:queued) | some(:running)) { return false }
   state.contourings.put(key, :running)
   true
@@ -77,6 +98,13 @@ pub fn begin(edit state: State, key: Key) -> Bool {
 
 pub fn finish(edit state: State, tx: Tx, team_id: Str, finished: Finished) {
   claim if is_valid(old state) { is_valid(state) }
+
+  // A result that's still wanted is saved.
+  spec wanted = (team_id, finished.fingerprint)
+  claim if (old state).contourings.row(wanted) is some(:queued) | some(:running) {
+    state.contourings.row(wanted) is some(:done(_))
+      and identical(inside(state.results.row(wanted)), some(finished.contours))
+  }
 
   proof validity.finished_is_named(finished)
   key: Key = (team_id, finished.fingerprint)

@@ -5,18 +5,22 @@ import system
 import server/auth
 import server/config
 import server/http
+import server/jobs
 import server/members
 import server/private_rows
 import server/saved_state
 import server/saved_state_disk
 import ./access
 import ./accounts
+import ./catalog
 import ./datasets
 import ./downloads
+import ./kamb
 import ./pages
 import ./results
 import ./state { database }
 import ./tablets
+import ./tally
 import ./teams
 import ./workers
 
@@ -26,6 +30,14 @@ claim never uses private_rows.read_as except [
   access.writer_for,
   access.input_for,
 ]
+
+// No route or job can queue a job, except by submitting a dataset, whose claims say when it does.
+claim never uses jobs.Queue.add except [catalog.queue_job]
+claim never uses catalog.queue_job except [catalog.submit]
+
+// Nothing is counted outside a job.
+claim never uses tally.Tally.new except [workers.contour]
+claim never uses kamb.Circle.holds except [workers.count_batch]
 
 fn add_routes(edit router: http.Router<Text>) {
   accounts.add_routes(edit router)

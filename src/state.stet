@@ -1,5 +1,6 @@
 // The stored data, and the rules that every change to it follows.
 import server/api_keys
+import server/jobs { Queue }
 import server/private_rows { Private }
 import server/saved_state { Tx }
 import server/store
@@ -9,6 +10,7 @@ import ./dataset { Dataset, Progress }
 import ./orientation { Reading }
 import ./team { Role, Team }
 import ./validity { is_valid }
+import ./workers { Contourings }
 
 const max_teams_founded = 20
 const max_team_size = 1_000
@@ -202,6 +204,12 @@ fn contouring_rules(before: State, after: State, edit tx: Tx) {
   })
 
   tx.guard_rule("a contouring is kept just while a dataset uses it", while_used)
+
+  has_job = after.contourings.all_changes(before.contourings, ((team_id, _), was, progress) => {
+    was is not none or (progress is some(:queued) and Contourings {}.count_for(tx, team_id) > 0)
+  })
+
+  tx.guard_rule("a new contouring is queued, and its team has a job", has_job)
 
   only_forward = after.contourings.all_changes(before.contourings, (key, was, progress) => {
     after.results.has(key) == (progress is some(:done(_)))

@@ -2,6 +2,7 @@
 // would notice if one were weakened.
 
 import ./kamb { Circle }
+import ./workers { Ticket }
 
 // Ann leads team "t", and Bo is in it. It has dataset "d", whose contouring "f" is done.
 fn sample() -> State {
@@ -16,13 +17,19 @@ fn seat(edit state: State, member_id: Str, role: Role) {
   _ = state.teams.update("t", team => { team.roles[member_id] = role })
 }
 
-fn add_dataset(edit state: State, id: Str, reading_count: Int = 1, owner: Str = "t") {
+fn add_dataset(
+  edit state: State,
+  id: Str,
+  reading_count: Int = 1,
+  owner: Str = "t",
+  fingerprint: Str = "f",
+) {
   dataset = Dataset {
     name: "Outcrop",
     kind: :joint,
     spacing: 90,
     reading_count,
-    fingerprint: "f",
+    fingerprint,
     submitted_by: "ann",
     submitted_at: Moment.epoch(),
   }
@@ -37,10 +44,15 @@ fn finish(edit state: State, spacing: Int) {
   state.results.put(("t", "f"), Private("t", Contours(Circle { readings: 1 }, spacing, [])))
 }
 
-// Returns whether the rules let `user_id` make this edit to the sample.
-fn is_allowed(user_id: Str, make_edit: fn(edit State)) -> Bool {
+// Returns whether the rules let `user_id` make this edit to the sample. `job_for` is a team that
+// the same change queues a job for.
+fn is_allowed(user_id: Str, make_edit: fn(edit State), job_for: Str? = none) -> Bool {
   before = sample()
   var after = copy before, tx = saved_state.fake_tx(user_id, Moment.epoch())
+  if job_for is some(team_id) {
+    Contourings {}.add(edit tx, team_id, Ticket { team_id, fingerprint: "g" })
+  }
+
   make_edit(edit after)
   saved_state.run_rules(before, after, edit tx)
   tx.broken_rule is none
@@ -100,4 +112,16 @@ test "a finished result is never changed, run again or lost" {
   })
 }
 
-expect not is_allowed("ann", state => state.contourings.put(("t", "unused"), :queued))
+expect not is_allowed("ann", state => state.contourings.put(("t", "unused"), :queued), job_for: "t")
+
+fn add_new_dataset(edit state: State, progress: Progress) {
+  add_dataset(edit state, "e", fingerprint: "g")
+  state.contourings.put(("t", "g"), progress)
+}
+
+test "a new contouring is queued, with a job" {
+  expect is_allowed("bo", state => add_new_dataset(edit state, :queued), job_for: "t")
+  expect not is_allowed("bo", state => add_new_dataset(edit state, :queued))
+  expect not is_allowed("bo", state => add_new_dataset(edit state, :queued), job_for: "u")
+  expect not is_allowed("bo", state => add_new_dataset(edit state, :running), job_for: "t")
+}

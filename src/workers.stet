@@ -62,10 +62,10 @@ pub fn start(edit router: http.Router<Text>) {
 
 // Returns none if the result is no longer wanted.
 fn contour(job: jobs.Job<Ticket>) -> Finished? {
-  key = (job.value.team_id, job.value.fingerprint)
-  if not database.change(rules.no_caller(), (state, _) => catalog.begin(edit state, key)) {
-    return none
-  }
+  // A job only counts after it has found that its contouring isn't done.
+  claim before Tally.new(_) { is_begun returned true }
+
+  if not is_begun(job.value) { return none }
 
   source = try store.read_state(database.state(), state => access.input_for(state, job))
   var tally = compute(() => Tally(source))
@@ -78,6 +78,13 @@ fn contour(job: jobs.Job<Ticket>) -> Finished? {
   Contours { circle, nodes, .. } = finished.contours
   logging.info("contoured", [("readings", "{circle.readings}"), ("nodes", "{nodes.size}")])
   finished
+}
+
+fn is_begun(ticket: Ticket) -> Bool {
+  database.change(
+    rules.no_caller(),
+    (state, _) => catalog.begin(edit state, (ticket.team_id, ticket.fingerprint)),
+  )
 }
 
 fn count_batch(tally: Tally) -> Tally { compute(() => tally.advanced(pairs_per_batch)) }
