@@ -66,6 +66,10 @@ pub fn Viewer.contoured(self, state: State, id: Str) -> (Dataset, Contours) {
   // Every route that shows a result gets it here, with the dataset that was asked for.
   spec key = (@team_id(), id)
   claim if succeeds { inside(state.datasets.row(key)) == some(result.0) }
+  claim if succeeds {
+    identical(inside(state.results.row((key.0, result.0.fingerprint))), some(result.1))
+  }
+
   claim if succeeds and is_valid(state) {
     inside(state.readings.row(key)) is some(readings)
       and is_own_result(result.1, result.0, readings)

@@ -36,6 +36,10 @@ pub fn submit(
     }
   }
 
+  // Its status comes from its own team's contouring, so it says nothing of another team's.
+  claim state.contourings.row(contouring)
+    == some((old state).contourings.row(contouring) else :queued)
+
   (team_id, id) = (submitter.team_id, tx.new_id())
   dataset = submission.to_dataset(tx.user_id, tx.now)
   state.datasets.insert((team_id, id), Private(team_id, dataset))

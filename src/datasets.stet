@@ -121,10 +121,11 @@ pub fn newest(state: State, viewer: Viewer, cursor: Str, limit: Int) -> store.Pa
 }
 
 fn show(caller: SignedIn<Text>, request: Request, team: Str, id: Str) -> DatasetView {
-  database.read(
-    request,
-    state => view(state, team, id, access.viewer_for(state, caller, team).dataset(state, id)),
-  )
+  database.read(request, state => details_for(state, caller, team, id))
+}
+
+pub fn details_for(state: State, caller: SignedIn<Text>, team: Str, id: Str) -> DatasetView {
+  view(state, team, id, access.viewer_for(state, caller, team).dataset(state, id))
 }
 
 fn delete(caller: SignedIn<Text>, request: Request, team: Str, id: Str) -> Response {
@@ -146,6 +147,6 @@ fn watch(caller: SignedIn<Text>, edit out: http.Stream, request: Request, team: 
   })
 }
 
-fn status_for(state: State, caller: SignedIn<Text>, team: Str, id: Str) -> Status {
-  view(state, team, id, access.viewer_for(state, caller, team).dataset(state, id)).status
+pub fn status_for(state: State, caller: SignedIn<Text>, team: Str, id: Str) -> Status {
+  details_for(state, caller, team, id).status
 }

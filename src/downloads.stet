@@ -5,8 +5,9 @@ import server/sheets
 import server/verbs { Verbs }
 import ./access
 import ./contours { Contours }
+import ./dataset { Dataset }
 import ./orientation { Reading }
-import ./state { database }
+import ./state { State, database }
 
 pub fn add_routes(edit router: http.Router<Text>) {
   router.read("GET /teams/:team/datasets/:id/grid.csv", download_grid)
@@ -15,25 +16,30 @@ pub fn add_routes(edit router: http.Router<Text>) {
 }
 
 fn download_grid(caller: SignedIn<Text>, request: Request, team: Str, id: Str) -> Response {
-  database.read(request, state => {
-    (dataset, found) = access.viewer_for(state, caller, team).contoured(state, id)
-    sheets.download("{dataset.name} grid.csv", grid_sheet(found))
-  })
+  database.read(request, state => grid_for(state, caller, team, id))
+}
+
+pub fn grid_for(state: State, caller: SignedIn<Text>, team: Str, id: Str) -> Response {
+  (dataset, found) = access.viewer_for(state, caller, team).contoured(state, id)
+  grid_file(dataset, found)
 }
 
 fn download_levels(caller: SignedIn<Text>, request: Request, team: Str, id: Str) -> Response {
-  database.read(request, state => {
-    (dataset, found) = access.viewer_for(state, caller, team).contoured(state, id)
-    sheets.download("{dataset.name} levels.csv", levels_sheet(found))
-  })
+  database.read(request, state => levels_for(state, caller, team, id))
+}
+
+pub fn levels_for(state: State, caller: SignedIn<Text>, team: Str, id: Str) -> Response {
+  (dataset, found) = access.viewer_for(state, caller, team).contoured(state, id)
+  levels_file(dataset, found)
 }
 
 fn download_readings(caller: SignedIn<Text>, request: Request, team: Str, id: Str) -> Response {
-  database.read(request, state => {
-    viewer = access.viewer_for(state, caller, team)
-    name = viewer.dataset(state, id).name
-    sheets.download("{name} readings.csv", readings_sheet(viewer.readings(state, id)))
-  })
+  database.read(request, state => readings_for(state, caller, team, id))
+}
+
+pub fn readings_for(state: State, caller: SignedIn<Text>, team: Str, id: Str) -> Response {
+  viewer = access.viewer_for(state, caller, team)
+  readings_file(viewer.dataset(state, id), viewer.readings(state, id))
 }
 
 // Every other cell is a number of ours, so there's nothing that a spreadsheet could run. A writer
@@ -44,8 +50,13 @@ fn sheet_with(headings: [Text]) -> csv.Writer {
   sheet
 }
 
+// These three take no State, and their claims keep the proofs in privacy.stet from having to look
+// inside them.
+
 // `level` is the highest contour that the node reaches, in sigmas, or 0 if it's below them all.
-fn grid_sheet(found: Contours) -> csv.Writer {
+fn grid_file(dataset: Dataset, found: Contours) -> Response {
+  claim result.status == 200
+
   var sheet = sheet_with(["trend", "plunge", "x", "y", "count", "sigmas", "level"])
   for node in found.nodes {
     (x, y) = node.axis.on_net()
@@ -60,26 +71,30 @@ fn grid_sheet(found: Contours) -> csv.Writer {
     ])
   }
 
-  sheet
+  sheets.download("{dataset.name} grid.csv", sheet)
 }
 
-fn levels_sheet(found: Contours) -> csv.Writer {
+fn levels_file(dataset: Dataset, found: Contours) -> Response {
+  claim result.status == 200
+
   var sheet = sheet_with(["level", "count"])
   for level in found.levels {
     sheet.write_row(["{level.sigmas}", six_places(level.count.to_float())])
   }
 
-  sheet
+  sheets.download("{dataset.name} levels.csv", sheet)
 }
 
 // This can be uploaded again, as to try another spacing.
-fn readings_sheet(readings: [Reading]) -> csv.Writer {
+fn readings_file(dataset: Dataset, readings: [Reading]) -> Response {
+  claim result.status == 200
+
   var sheet = sheet_with(["dip_direction", "dip"])
   for reading in readings {
     sheet.write_row([short(reading.dip_direction.text()), short(reading.dip.text())])
   }
 
-  sheet
+  sheets.download("{dataset.name} readings.csv", sheet)
 }
 
 fn short(number: Str) -> Text { number.without_trailing_zeros() }

@@ -17,6 +17,7 @@ import ./datasets
 import ./downloads
 import ./kamb
 import ./pages
+import ./privacy
 import ./results
 import ./state { database }
 import ./tablets

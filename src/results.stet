@@ -8,7 +8,7 @@ import ./access
 import ./contours { Contours }
 import ./dataset { Dataset }
 import ./orientation { Axis, Degrees, Kind }
-import ./state { database }
+import ./state { State, database }
 
 pub fn add_routes(edit router: http.Router<Text>) {
   router.read("GET /teams/:team/datasets/:id/result", show)
@@ -67,15 +67,15 @@ data NodeView is Json { place: format.Flat<Place>, count: Int }
 data ResultView is Json { summary: format.Flat<Summary>, nodes: List<NodeView> }
 
 fn show(caller: SignedIn<Text>, request: Request, team: Str, id: Str) -> Response {
-  database.read(request, state => {
-    (dataset, found) = access.viewer_for(state, caller, team).contoured(state, id)
-    nodes = found.nodes.map(node => NodeView {
-      place: format.Flat(place_of(node.axis)),
-      count: node.count,
-    })
+  database.read(request, state => result_for(state, caller, team, id))
+}
 
-    http.json_of(200, ResultView { summary: format.Flat(summary_of(dataset, found)), nodes })
-  })
+pub fn result_for(state: State, caller: SignedIn<Text>, team: Str, id: Str) -> Response {
+  (dataset, found) = access.viewer_for(state, caller, team).contoured(state, id)
+  nodes =
+    found.nodes.map(node => NodeView { place: format.Flat(place_of(node.axis)), count: node.count })
+
+  http.json_of(200, ResultView { summary: format.Flat(summary_of(dataset, found)), nodes })
 }
 
 // `difference` is the left less the right, in sigmas.
@@ -84,22 +84,41 @@ data Density is Json { count: Int, sigmas: F64 }
 data Comparison is Json { left: Summary, right: Summary, nodes: List<NodePair> }
 
 fn compare(caller: SignedIn<Text>, request: Request, team: Str, id: Str, other: Str) -> Response {
-  database.read(request, state => {
-    viewer = access.viewer_for(state, caller, team)
-    (left_dataset, left) = viewer.contoured(state, id)
-    (right_dataset, right) = viewer.contoured(state, other)
-    if left.spacing != right.spacing {
-      fail error.conflict(
-        "the spacings are {left.spacing} and {right.spacing}, so the nodes don't line up",
-        code: "different_spacing",
-      )
-    }
+  database.read(request, state => comparison_for(state, caller, team, id, other))
+}
 
-    http.json_of(200, Comparison {
-      left: summary_of(left_dataset, left),
-      right: summary_of(right_dataset, right),
-      nodes: pair_nodes(left, right),
-    })
+pub fn comparison_for(
+  state: State,
+  caller: SignedIn<Text>,
+  team: Str,
+  id: Str,
+  other: Str,
+) -> Response {
+  viewer = access.viewer_for(state, caller, team)
+  (left_dataset, left) = viewer.contoured(state, id)
+  (right_dataset, right) = viewer.contoured(state, other)
+  comparison_of(left_dataset, left, right_dataset, right)
+}
+
+fn comparison_of(
+  left_dataset: Dataset,
+  left: Contours,
+  right_dataset: Dataset,
+  right: Contours,
+) -> Response {
+  claim succeeds == (left.spacing == right.spacing)
+
+  if left.spacing != right.spacing {
+    fail error.conflict(
+      "the spacings are {left.spacing} and {right.spacing}, so the nodes don't line up",
+      code: "different_spacing",
+    )
+  }
+
+  http.json_of(200, Comparison {
+    left: summary_of(left_dataset, left),
+    right: summary_of(right_dataset, right),
+    nodes: pair_nodes(left, right),
   })
 }
 
