@@ -1,0 +1,126 @@
+// Two teams submit and delete datasets in generated orders, and the server is compared with a plain
+// list. What the list expects of one team never depends on the other's entries.
+import json { Json }
+import tasks
+import server/scenarios { Reply, TestClient, checkpoint, power_loss, start, wait }
+import ./clients { create_key, end_day, found_team, path_of, sign_up, tablet_with, upload }
+import ./main
+import ./model
+
+with scenarios
+
+// Samples that have the same `twins` plot as the same axes, and have the same spacing.
+table Sample | twins: Int | kind: Str   | spacing: Int | rows: Str {
+  beds       | 1          | "bedding"   | 30           | "90,30 100,35 270,80"
+  reordered  | 1          | "joint"     | 30           | "270,80 90,30 100,35"
+  poles      | 1          | "fold_axis" | 30           | "280,55 270,60 90,10"
+  as_lines   | 2          | "fold_axis" | 30           | "90,30 100,35 270,80"
+  coarser    | 3          | "bedding"   | 90           | "90,30 100,35 270,80"
+  repeated   | 4          | "bedding"   | 30           | "90,30 100,35 270,80 270,80"
+}
+
+fn Sample.pairs(self) -> List<(F64, F64)> {
+  @rows.words().map(row => {
+    (direction, dip) = row.cut(',')
+    (direction.to_float() else panic("a number"), dip?.to_float() else panic("a number"))
+  })
+}
+
+fn Sample.send(self, member: TestClient, team: Str) -> Reply {
+  upload(member, team, "dip_direction,dip\n{@rows.replace(" ", "\n")}", "{@spacing}", @kind)
+}
+
+data Parameters is Json { reading_count: Int, spacing: Int }
+data Node is Json { trend: F64, plunge: F64, count: Int }
+data Result is Json { parameters: Parameters, nodes: List<Node> }
+
+fn expect_own_result(member: TestClient, dataset: Str, sample: Sample) {
+  found = json.try_decode<Result>(member.get("{dataset}/result").body) else panic("it's a result")
+  pairs = sample.pairs()
+  expect found.parameters == Parameters { reading_count: pairs.size, spacing: sample.spacing }
+  expect found.nodes.size == if sample.spacing == 90 { 4 + 1 } else { 12 + 12 + 8 + 1 }
+
+  rows = member.get("{dataset}/grid.csv").body
+  expect rows.lines().size == 1 + found.nodes.size
+  for i, node in found.nodes {
+    expect node.count == model.count(pairs, sample.kind != "fold_axis", node.trend, node.plunge)
+    expect rows.lines()[i + 1].split(',').get(4)?.to_int() == some(node.count)
+  }
+}
+
+type Side = Int where 0 <= it <= 1
+type Action = submit(Side, Sample) | from_tablet(Side) | delete_oldest(Side) | lose_power
+type Actions = List<Action> where it.size <= 12
+data Entry { side: Side, path: Text, sample: Sample }
+
+fn play(actions: [Action]) {
+  scenarios.run(main.main, () => {
+    leads = [sign_up("ann"), sign_up("bo")]
+    teams = leads.map(lead => found_team(lead))
+    tablets = List.filled_by(2, i => tablet_with(leads[i].name, create_key(leads[i], teams[i])))
+    since = checkpoint()
+    var entries = List<Entry>(), jobs = 0
+    for action in actions {
+      (side, sample, reply) = match action {
+        :submit(side, sample) => (side, sample, sample.send(leads[side], teams[side]))
+        :from_tablet(side) => (side, Sample.beds, end_day(tablets[side]))
+        :delete_oldest(side) => {
+          at = entries.find_where(entry => entry.side == side) else continue
+          expect leads[side].delete(entries.remove(at).path).status() == 204
+          continue
+        }
+        :lose_power => {
+          power_loss()
+          start([])
+          continue
+        }
+      }
+
+      has_twin = entries.any(entry => entry.side == side and entry.sample.twins == sample.twins)
+      expect reply.text_at("status") == if has_twin { "done" } else { "queued" }
+      if not has_twin { jobs += 1 }
+      entries.push(Entry { side, path: path_of(teams[side], reply), sample })
+      wait(1s)
+    }
+
+    expect since.log_lines().count(line => line.contains("contoured")) == jobs
+    for entry in entries {
+      expect_own_result(leads[entry.side], entry.path, entry.sample)
+    }
+
+    for side, lead in leads {
+      expect lead.get("{teams[side]}/datasets").int_at("datasets.size")
+        == entries.count(entry => entry.side == side)
+    }
+  })
+}
+
+test "each dataset has its own result, and a job runs only if its team has no twin" (
+  actions: Actions,
+) {
+  play(actions)
+}
+
+test "another team's twin doesn't keep a result, and deleting it doesn't remove one" {
+  play([
+    :submit(0, :beds),
+    :from_tablet(1),
+    :delete_oldest(0),
+    :submit(1, :poles),
+    :submit(0, :reordered),
+  ])
+}
+
+test "teams that share the workers at the same moment each get their own counts" {
+  scenarios.run(main.main, () => {
+    ann = sign_up("ann")
+    sent = [Sample.beds, :as_lines, :repeated].map(sample => (found_team(ann), sample))
+    datasets = simulate(only: [], () => {
+      paths = tasks.map(sent, ((team, sample)) => path_of(team, sample.send(ann, team)))
+      wait(1s)
+      paths
+    })
+
+    for i, dataset in datasets { expect_own_result(ann, dataset, sent[i].1) }
+  })
+}
