@@ -66,19 +66,54 @@ So keep the spacing under the result's `radius_degrees`, which is 14 for 300 rea
   the highest count reaches. Both of these are about exact fractions. Sending them as decimals is
   only tested.
 - Each reading adds one to a node or nothing, so no count is negative or over the number of readings.
-- Asking for a contouring queues one job if the team has none under that fingerprint, and otherwise
-  none. That the same readings and spacing have the same fingerprint is only tested.
+- An axis that's in the circle or on its edge is counted, with room for rounding of a part in 1e14 of
+  the hemisphere, and none is counted from more than a part in 1e11 outside it. That starts from the
+  axes as vectors. Turning angles into those is only tested.
+- Readings that plot as the same axes, in any order, have the same fingerprint at the same spacing.
+  Any others have different ones, unless SHA-256 has a collision.
+
+**Proved of every route and job,** including any that's added later:
+- A dataset's number of readings and its fingerprint are those of its saved readings, and a saved
+  result was counted from readings that have the fingerprint that it's saved under.
+- So, short of such a collision, the result that's fetched for a dataset has its number of readings,
+  its spacing, every node of its grid, and the counts of its own readings. Where the grid puts its
+  nodes, and writing the result as JSON or CSV, are only tested.
+- Only a submission queues a job. It queues one if the team has no contouring with its fingerprint,
+  and none if one of the team's datasets has that fingerprint. Nothing is counted outside a job. That
+  the queue runs each job, and that a job left by a deleted dataset counts nothing twice, are only
+  tested.
+- Datasets, their readings and finished results are never edited, and a result stays for as long as
+  a dataset uses it.
+- Only a lead changes a team, though anyone may leave it, and only a member removes its datasets.
 - A team's datasets, readings and results can be opened only for someone whose membership has been
   looked up, or for a contouring job. Signing in, and the lookup itself, are only tested.
 
-**Checked as it runs,** at every change: only a team or its tablets add its datasets, only leads
-change who's in it, a finished result is never edited, and the quotas hold.
+These take the store's word for its tables. What they say of datasets, contourings and results is
+proved to be true of an empty store and to stay true. Nothing checks it of rows that an earlier
+release saved.
+
+**Proved of the seven GETs of one dataset,** which are its details, the status behind `/events`, its
+result, a comparison and the three spreadsheets: no reply or refusal depends on another team's
+datasets, readings, contourings or results, or on the team's own if the caller isn't in it. That each
+handler passes on the real caller and path is only tested. It says nothing of timing, and teams share
+the workers, so how long a dataset takes can show that others are busy.
+
+**Checked as it runs,** at every change: only a team or its tablets add its datasets, a team has a
+lead, a new contouring is queued and its team has a job, and the quotas hold.
 
 **Only tested:**
-- The trigonometry and the grid, against a plain model. That includes counting a reading that's
-  exactly on the edge, despite rounding, and not one a millionth of a degree outside it.
+- The trigonometry and the grid, against a plain model. That includes counting a reading on the edge,
+  despite rounding, and not one a millionth of a degree outside it: for every size of dataset, and
+  through an upload for sizes from 3 to 100,000.
 - That an accepted dataset is contoured through crashes, power losses and a full disk, that
   teammates who submit at once share a job, and that teams take turns.
-- That no route lets one team see or change another's data.
+- That the other routes, such as the list, the pages and an upload, show and change nothing of
+  another team's. One scene is played with and without another team's dataset of the same readings,
+  and every reply has to be the same.
+- That two teams' submissions and deletions, in generated orders, get the statuses, jobs and counts
+  that a plain list expects, and that a result goes with the last dataset that uses it.
 - Reading files, the downloads, the comparison and the pages.
 - The largest datasets, on the built server, by test/largest.py, which needs Python 3.
+
+`stet test` notes that the access test can't judge /events, grid.csv and levels.csv, whose bodies
+name no team. src/privacy.stet and src/secrecy.tests cover those.
