@@ -56,7 +56,6 @@ pub proof fn order_is_ignored(a: [Reading], b: [Reading], kind: Kind, spacing: S
   require is_permutation(a, b)
 
   claim fingerprint(a, kind, spacing) == fingerprint(b, kind, spacing) by {
-    prove is_permutation(axes(a, kind), axes(b, kind))
     same_axes_have_one_fingerprint(a, b, kind, kind, spacing)
   }
 }
@@ -86,6 +85,7 @@ pub proof fn only_order_is_ignored(a: [Axis], b: [Axis], a_spacing: Spacing, b_s
   } by {
     encoding_loses_nothing(sorted_codes(a), sorted_codes(b), a_spacing, b_spacing)
     prove every axis in a + b { a.count_of(axis) == b.count_of(axis) } by {
+      // Each list has an axis as often as their common codes have its code.
       codes_count_axes(a, axis)
       codes_count_axes(b, axis)
     }

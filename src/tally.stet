@@ -51,11 +51,7 @@ spec fn count_around(node: Axis, source: Source) -> Int {
 pub proof fn same_axes_have_one_result(found: Contours, a: Source, b: Source) {
   claim if hash_same_bytes(a, b) and is_result_of(found, a) { is_result_of(found, b) } by {
     fabric.only_order_is_ignored(a.axes(), b.axes(), a.spacing, b.spacing)
-    prove a.spacing == b.spacing and is_permutation(a.axes(), b.axes()) by {
-      unfold hash_same_bytes(a, b)
-    }
 
-    prove a.circle() == b.circle()
     prove every node in found.nodes {
       count_around(node.axis, a) == count_around(node.axis, b)
     } by {

@@ -96,7 +96,6 @@ pub proof fn named_result_is_own(found: Contours, dataset: Dataset, readings: Li
   claim is_own_result(found, dataset, readings)
 
   own = Source { readings, kind: dataset.kind, spacing: dataset.spacing }
-  prove own.has_fingerprint(dataset.fingerprint)
   prove every counted: Source {
     if hash_same_bytes(counted, own) and is_result_of(found, counted) { is_result_of(found, own) }
   } by {
