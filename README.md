@@ -70,12 +70,13 @@ So keep the spacing under the result's `radius_degrees`, which is 14 for 300 rea
   the hemisphere, and none is counted from more than a part in 1e11 outside it. That starts from the
   axes as vectors. Turning angles into those is only tested.
 - Readings that plot as the same axes, in any order, have the same fingerprint at the same spacing.
-  Any others have different ones, unless SHA-256 has a collision.
+  For any other readings or spacing, different bytes are hashed. That the fingerprint is their whole
+  SHA-256 is only tested.
 
 **Proved of every route and job,** including any that's added later:
 - A dataset's number of readings and its fingerprint are those of its saved readings, and a saved
   result was counted from readings that have the fingerprint that it's saved under.
-- So, short of such a collision, the result that's fetched for a dataset has its number of readings,
+- So, unless two hashes collide, the result that's fetched for a dataset has its number of readings,
   its spacing, every node of its grid, and the counts of its own readings. Where the grid puts its
   nodes, and writing the result as JSON or CSV, are only tested.
 - Only a submission queues a job. It queues one if the team has no contouring with its fingerprint,
@@ -86,7 +87,7 @@ So keep the spacing under the result's `radius_degrees`, which is 14 for 300 rea
   a dataset uses it.
 - Only a lead changes a team, though anyone may leave it, and only a member removes its datasets.
 - A team's datasets, readings and results can be opened only for someone whose membership has been
-  looked up, or for a contouring job. Signing in, and the lookup itself, are only tested.
+  looked up, or for a contouring job. Signing in is only tested.
 
 These take the store's word for its tables. What they say of datasets, contourings and results is
 proved to be true of an empty store and to stay true. Nothing checks it of rows that an earlier

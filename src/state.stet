@@ -56,6 +56,13 @@ pub const database = saved_state.Database<State>.new()
 
 // Returns none if they aren't in the team, or there's no such team.
 pub fn State.role(self, team_id: Str, user_id: Str) -> Role? {
+  // The rules and the routes both call this, so they wouldn't notice a mistake in it.
+  claim if @teams.row(team_id) is some(found) {
+    result == found.roles.get(user_id)
+  } else {
+    result is none
+  }
+
   team = try @teams.get(team_id)
   team.roles.get(user_id)
 }

@@ -19,6 +19,12 @@ pub fn Team.new(name: Name, founder: Str) -> Team {
 pub fn Team.has_lead(self) -> Bool { @roles.any((_, role) => role is :lead) }
 
 pub fn Team.without(take self, member_id: Str) -> Team {
+  // The rule about leaving a team calls this too, so it wouldn't notice a mistake here.
+  claim result.name == old @name and result.founder == old @founder
+  claim every id: Text {
+    result.roles.get(id) == if id == member_id { none } else { (old @roles).get(id) }
+  }
+
   var rest = self
   rest.roles.retain((id, _) => id != member_id)
   rest
