@@ -66,7 +66,8 @@ proof fn counts_axes(node: Axis, source: Source) {
     == source.axes().count(axis => source.circle().holds(axis.vector(), node.vector()))
 }
 
-// A contouring that's under way. `nodes` has the first of the `places`.
+// A contouring that's under way. `nodes` has the first of the `places`. Its lists are frozen, or
+// they'd be copied on each trip to a worker and back.
 pub type Tally {
   source: ProofOnly<Source>,
   fingerprint: Text,
@@ -74,7 +75,7 @@ pub type Tally {
   spacing: Spacing,
   axes: Frozen<List<UnitVector>>,
   places: Frozen<List<Axis>>,
-  nodes: List<Node>,
+  nodes: Frozen<List<Node>>,
 }
   claim @source.has_fingerprint(@fingerprint)
   claim @circle == @source.circle() and @spacing == @source.spacing
@@ -92,7 +93,7 @@ pub fn Tally.new(source: Source) -> Tally {
     spacing: source.spacing,
     axes: Frozen.of(source.vectors()),
     places: Frozen.of(grid.nodes(source.spacing)),
-    nodes: [],
+    nodes: Frozen.of([]),
   }
 }
 
@@ -107,7 +108,8 @@ pub fn Tally.advanced(take self, pairs: Int) -> Tally {
 
   var next = self
   places = next.places[next.nodes.size..].first_items(pairs.ceil_div(next.circle.readings))
-  next.nodes.append(contours.count_nodes(next.circle, next.axes, places))
+  counted = contours.count_nodes(next.circle, next.axes, places)
+  next.nodes = Frozen.of(next.nodes.value + counted)
   next
 }
 
@@ -125,6 +127,6 @@ pub fn Tally.finish(self) -> Finished {
   Finished {
     source: @source,
     fingerprint: @fingerprint,
-    contours: Contours(@circle, @spacing, @nodes),
+    contours: Contours(@circle, @spacing, @nodes.value),
   }
 }
