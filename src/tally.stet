@@ -109,7 +109,7 @@ pub fn Tally.advanced(take self, pairs: Int) -> Tally {
   var next = self
   places = next.places[next.nodes.size..].first_items(pairs.ceil_div(next.circle.readings))
   counted = contours.count_nodes(next.circle, next.axes, places)
-  next.nodes = Frozen.of(next.nodes.value + counted)
+  next.nodes.edit_value(nodes => nodes.extend(counted))
   next
 }
 
