@@ -49,3 +49,9 @@ test "any bytes are read or refused" (rest: List<u8>) {
     return
   }
 }
+
+test "commas in another column don't hide the separator" {
+  file =
+    "dip_direction;dip;Lithology, color, grain size, age\n120;30,5;shale, gray\n0;90;grit, red\n"
+  expect parse(file, :bedding) == two_beds
+}
