@@ -55,3 +55,46 @@ test "commas in another column don't hide the separator" {
     "dip_direction;dip;Lithology, color, grain size, age\n120;30,5;shale, gray\n0;90;grit, red\n"
   expect parse(file, :bedding) == two_beds
 }
+
+type Mark = comma | semicolon | tab | bar
+
+table Mark.separator(self) -> csv.Separator {
+  :comma     => ','
+  :semicolon => ';'
+  :tab       => '\t'
+  :bar       => '|'
+}
+
+// Words with one of the separators between them, which needn't be the file's.
+type WordCount = Int where 0 <= it <= 6
+data Remark { mark: Mark, words: WordCount }
+
+fn Remark.text(self) -> Text {
+  List.filled(@words, "grit").join("{Char(@mark.separator())} ")
+}
+
+// How a spreadsheet saves its readings. Each remark is a whole column, with its heading.
+type Remarks = List<Remark> where it.size <= 3
+data Layout { mark: Mark, has_decimal_comma: Bool, before: Remarks, after: Remarks }
+
+fn Layout.row(self, dip_direction: Str, dip: Str) -> Text {
+  angles =
+    [dip_direction, dip].map(cell => cell.replace(".", if @has_decimal_comma { "," } else { "." }))
+  var sheet = csv.Writer.for_programs(@mark.separator())
+  sheet.write_row(
+    @before.map(remark => remark.text()) + angles + @after.map(remark => remark.text())
+  )
+  sheet.take_text()
+}
+
+fn Layout.rows(self, readings: [Reading]) -> List<Text> {
+  [@row("dip_direction", "dip")]
+    + readings.map(reading => @row("{reading.dip_direction}", "{reading.dip}"))
+}
+
+test "the separator and the other columns make no difference" (
+  layout: Layout,
+  readings: List<Reading>,
+) {
+  expect parse(layout.rows(readings).join(""), :joint) == readings
+}
