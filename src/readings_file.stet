@@ -9,7 +9,8 @@ const max_columns = 1_000
 // Returns every reading in the file, or fails with a 400 that says which line is wrong. Columns
 // other than the two angles are ignored.
 pub fn parse(file: [u8], kind: Kind) -> List<Reading> fails error.Error {
-  read_rows(ascii_of(file), kind) catch csv.ParseError(problem) { fail problem.error() }
+  text = ascii_of(file)
+  read_rows(find_sheet(text, kind)) catch csv.ParseError(problem) { fail problem.error() }
 }
 
 const byte_order_mark = "\u{feff}"
@@ -26,24 +27,47 @@ fn ascii_of(file: [u8]) -> Text {
   bytes.into_text() else panic("ASCII is text")
 }
 
-fn read_rows(text: Str, kind: Kind) -> List<Reading> {
-  var rows = csv.reader(text, csv.guess_separator(text))
+// A file whose header has been read.
+data Sheet { rows: csv.Reader, width: Size, direction_at: Size, dip_at: Size }
+
+const separators: List<csv.Separator> = [',', ';', '\t', '|']
+
+// Commas in other columns can mislead the guess, so a separator that gives both headings overrules
+// one that doesn't.
+fn find_sheet(text: Str, kind: Kind) -> Sheet {
+  guess = csv.guess_separator(text)
+  open_sheet(text, guess, kind) catch refusal {
+    for separator in separators.filter(other => other != guess) {
+      return open_sheet(text, separator, kind) catch _ { continue }
+    }
+
+    fail refusal
+  }
+}
+
+fn open_sheet(text: Str, separator: csv.Separator, kind: Kind) -> Sheet {
+  var rows = csv.reader(text, separator)
   rows.max_cells = max_columns
   error.check(rows.next(), "the file is empty")
 
   headings = rows.row.map(plain_heading)
-  direction_at = find_column(headings, kind, "dipdirection", "trend")
-  dip_at = find_column(headings, kind, "dip", "plunge")
+  Sheet {
+    rows,
+    width: headings.size,
+    direction_at: find_column(headings, kind, "dipdirection", "trend"),
+    dip_at: find_column(headings, kind, "dip", "plunge"),
+  }
+}
 
+fn read_rows(take sheet: Sheet) -> List<Reading> {
+  Sheet { width, direction_at, dip_at, .. } = sheet
+  var rows = sheet.rows
   var readings = List<Reading>()
   while rows.next() {
     if rows.row.all(cell => cell.is_blank()) { continue }
 
     // An extra cell may be a decimal comma that has shifted the columns.
-    error.check(
-      rows.row.size == headings.size,
-      "line {rows.line} doesn't have a cell for each heading",
-    )
+    error.check(rows.row.size == width, "line {rows.line} doesn't have a cell for each heading")
     error.check(readings.size < max_readings, "the file has over {max_readings} readings")
     reading = reading_of(rows.row[direction_at], rows.row[dip_at]) else fail error.bad_request(
       "line {rows.line} needs a dip direction of 0 to 360 and a dip of 0 to 90"
