@@ -98,3 +98,6 @@ test "the separator and the other columns make no difference" (
 ) {
   expect parse(layout.rows(readings).join(""), :joint) == readings
 }
+
+// A spreadsheet saves an empty row as its separators.
+expect parse(",\ndip_direction,dip\n120,30.5\n0,90\n", :bedding) == two_beds
