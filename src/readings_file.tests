@@ -101,3 +101,28 @@ test "the separator and the other columns make no difference" (
 
 // A spreadsheet saves an empty row as its separators.
 expect parse(",\ndip_direction,dip\n120,30.5\n0,90\n", :bedding) == two_beds
+
+type Blank = nothing_at_all | spaces | empty_cells | quoted_cells
+
+fn Layout.blank_row(self, blank: Blank) -> Text {
+  separator = Char(@mark.separator())
+  match blank {
+    :nothing_at_all => "\n"
+    :spaces => "  \r\n"
+    :empty_cells => "{separator}{separator}\r\n"
+    :quoted_cells => "\"\"{separator}\" \"\n"
+  }
+}
+
+test "blank rows make no difference, wherever they are" (
+  layout: Layout,
+  readings: List<Reading>,
+  blanks: List<(u8, Blank)>,
+) {
+  var rows = layout.rows(readings)
+  for (place, blank) in blanks {
+    rows.insert(Int(place) % (rows.size + 1), layout.blank_row(blank))
+  }
+
+  expect parse(rows.join(""), :joint) == readings
+}
