@@ -48,7 +48,7 @@ fn find_sheet(text: Str, kind: Kind) -> Sheet {
 fn open_sheet(text: Str, separator: csv.Separator, kind: Kind) -> Sheet {
   var rows = csv.reader(text, separator)
   rows.max_cells = max_columns
-  error.check(rows.next(), "the file is empty")
+  error.check(next_filled(edit rows), "the file is empty")
 
   headings = rows.row.map(plain_heading)
   Sheet {
@@ -63,9 +63,7 @@ fn read_rows(take sheet: Sheet) -> List<Reading> {
   Sheet { width, direction_at, dip_at, .. } = sheet
   var rows = sheet.rows
   var readings = List<Reading>()
-  while rows.next() {
-    if rows.row.all(cell => cell.is_blank()) { continue }
-
+  while next_filled(edit rows) {
     // An extra cell may be a decimal comma that has shifted the columns.
     error.check(rows.row.size == width, "line {rows.line} doesn't have a cell for each heading")
     error.check(readings.size < max_readings, "the file has over {max_readings} readings")
@@ -77,6 +75,15 @@ fn read_rows(take sheet: Sheet) -> List<Reading> {
   }
 
   readings
+}
+
+// Moves on to the next row that isn't blank, or returns false if there's none.
+fn next_filled(edit rows: csv.Reader) -> Bool {
+  while rows.next() {
+    if not rows.row.all(cell => cell.is_blank()) { return true }
+  }
+
+  false
 }
 
 // "Dip direction", "dip_direction" and "DipDirection" are all the same heading.
