@@ -3,6 +3,7 @@
 time, fairness while every worker is busy, and a real kill."""
 import concurrent.futures
 import csv
+import functools
 import http.cookiejar
 import json
 import math
@@ -16,6 +17,8 @@ import urllib.request
 MAX_READINGS = 100_000
 WORKERS = 4
 BUSY_TEAMS = 2 * WORKERS
+NEARLY_MAX_BODY = 19_900_000
+UNNOTICED_WAIT = 0.03
 
 
 class Client:
@@ -65,8 +68,9 @@ def rows_of(readings, note=""):
     return "".join(f"{direction},{dip},{note}\n" for direction, dip in readings)
 
 
-def start():
-    server = subprocess.Popen([os.environ["PROGRAM"]], stdout=subprocess.PIPE)
+def start(**settings):
+    environment = {**os.environ, **settings}
+    server = subprocess.Popen([os.environ["PROGRAM"]], stdout=subprocess.PIPE, env=environment)
     assert server.stdout.readline(), "the server didn't start"
     return server
 
@@ -93,6 +97,43 @@ def check_edge(client, team):
     client.await_done(dataset)
     nodes = client.get(f"{dataset}/result")["nodes"]
     assert {(n["trend"], n["plunge"]): n["count"] for n in nodes if n["count"]} == {(0, 70): 60_000}
+
+
+def holds_up_others(send):
+    """Returns whether another caller had to wait for much of the time that a request took."""
+    bystander, longest_wait = Client(), 0
+    began = time.monotonic()
+    with concurrent.futures.ThreadPoolExecutor(1) as pool:
+        sent = pool.submit(send)
+        while not sent.done():
+            asked = time.monotonic()
+            bystander.send("/healthz")
+            longest_wait = max(longest_wait, time.monotonic() - asked)
+        sent.result()
+    return longest_wait > max((time.monotonic() - began) / 3, UNNOTICED_WAIT)
+
+
+def check_others_served(what, send):
+    """A busy machine can make anyone wait, but a request that keeps the core does so every time."""
+    assert not all(holds_up_others(send) for _ in range(8)), f"{what} holds up other callers"
+
+
+def check_refused(submit):
+    try:
+        submit()
+        raise AssertionError("a bad dataset was accepted")
+    except urllib.error.HTTPError as refusal:
+        assert refusal.code == 400
+
+
+def check_heavy_requests(key):
+    def send_day(item):
+        items = ",".join([item] * (NEARLY_MAX_BODY // (len(item) + 1)))
+        body = f'{{"name":"Monday","kind":"joint","spacing":90,"readings":[{items}]}}'.encode()
+        submit = functools.partial(Client().send, "/tablet/datasets", body, "application/json", key)
+        return lambda: check_refused(submit)
+
+    check_others_served("a tablet's list of numbers", send_day("1"))
 
 
 def main():
@@ -146,16 +187,16 @@ def main():
         for submit_bad in [
             lambda: ann.upload(quiet_team, rows + rows_of(scattered[:1]), 1),
             lambda: Client().post("/tablet/datasets", {**day, "readings": readings * 2}, key),
-            lambda: ann.upload(quiet_team, "", 1, header="\xff" * 19_900_000),  # not UTF-8
+            lambda: ann.upload(quiet_team, "", 1, header="\xff" * NEARLY_MAX_BODY),  # not UTF-8
         ]:
-            try:
-                submit_bad()
-                raise AssertionError("a bad dataset was accepted")
-            except urllib.error.HTTPError as refusal:
-                assert refusal.code == 400
+            check_refused(submit_bad)
 
         server.terminate()
         assert server.wait(40) == 0, "the server didn't stop cleanly"
+
+        # With one core, every caller shares it.
+        server = start(STET_CORES="1")
+        check_heavy_requests(key)
     finally:
         server.kill()
 
