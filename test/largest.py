@@ -19,6 +19,7 @@ WORKERS = 4
 BUSY_TEAMS = 2 * WORKERS
 NEARLY_MAX_BODY = 19_900_000
 UNNOTICED_WAIT = 0.03
+FORM_TYPE = "multipart/form-data; boundary=edge"
 
 
 class Client:
@@ -46,15 +47,7 @@ class Client:
 
     def upload(self, team, rows, spacing, header="dip_direction,dip,note\n"):
         """Returns the new dataset's path."""
-        parts = [
-            'name="name"\r\n\r\nOutcrop',
-            'name="kind"\r\n\r\nbedding',
-            f'name="spacing"\r\n\r\n{spacing}',
-            f'name="file"; filename="a.csv"\r\n\r\n{header}{rows}',
-        ]
-        body = "".join(f"--edge\r\ncontent-disposition: form-data; {part}\r\n" for part in parts)
-        form_type = "multipart/form-data; boundary=edge"
-        reply = self.send(f"{team}/datasets", f"{body}--edge--\r\n".encode("latin-1"), form_type)
+        reply = self.send(f"{team}/datasets", form_of(header + rows, spacing), FORM_TYPE)
         return f"{team}/datasets/{json.loads(reply)['id']}"
 
     def await_done(self, dataset):
@@ -62,6 +55,17 @@ class Client:
         while self.get(dataset)["status"] != "done":
             assert time.monotonic() < deadline, "a dataset was never contoured"
             time.sleep(0.02)
+
+
+def form_of(file, spacing):
+    parts = [
+        'name="name"\r\n\r\nOutcrop',
+        'name="kind"\r\n\r\nbedding',
+        f'name="spacing"\r\n\r\n{spacing}',
+        f'name="file"; filename="a.csv"\r\n\r\n{file}',
+    ]
+    body = "".join(f"--edge\r\ncontent-disposition: form-data; {part}\r\n" for part in parts)
+    return f"{body}--edge--\r\n".encode("latin-1")
 
 
 def rows_of(readings, note=""):
@@ -126,14 +130,26 @@ def check_refused(submit):
         assert refusal.code == 400
 
 
-def check_heavy_requests(key):
-    def send_day(item):
-        items = ",".join([item] * (NEARLY_MAX_BODY // (len(item) + 1)))
-        body = f'{{"name":"Monday","kind":"joint","spacing":90,"readings":[{items}]}}'.encode()
-        submit = functools.partial(Client().send, "/tablet/datasets", body, "application/json", key)
-        return lambda: check_refused(submit)
+def filled_with(piece):
+    return piece * (NEARLY_MAX_BODY // len(piece))
 
-    check_others_served("a tablet's list of numbers", send_day("1"))
+
+def check_heavy_requests(client, team, key, dataset):
+    """Tries each route that takes a large body or sends a large reply."""
+    for item in ["1,", "{},", "[", '"",', '{"dip_direction":1,"dip":1},', '{"dip":99},']:
+        opening = '{"name":"Monday","kind":"joint","spacing":90,"readings":['
+        body = f"{opening}{filled_with(item)}1]}}".encode()
+        submit = functools.partial(Client().send, "/tablet/datasets", body, "application/json", key)
+        check_others_served(f"a tablet's list of {item}", lambda: check_refused(submit))
+
+    for piece in [",\n", " \n", "_ ", '"', "\r", "\r\n--edg"]:
+        body = form_of(filled_with(piece), 90)
+        submit = functools.partial(client.send, f"{team}/datasets", body, FORM_TYPE)
+        check_others_served(f"a file of {piece!r}", lambda: check_refused(submit))
+
+    compare = f"compare/{dataset.split('/')[-1]}"
+    for part in ["result", compare, "grid.csv", "levels.csv", "readings.csv"]:
+        check_others_served(part, lambda: client.send(f"{dataset}/{part}"))
 
 
 def main():
@@ -196,7 +212,7 @@ def main():
 
         # With one core, every caller shares it.
         server = start(STET_CORES="1")
-        check_heavy_requests(key)
+        check_heavy_requests(ann, teams[0], key, flat)
     finally:
         server.kill()
 
