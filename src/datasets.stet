@@ -16,7 +16,8 @@ import ./readings_file
 import ./state { State, database }
 import ./team { Name }
 
-// This leaves 200 bytes for each row of the largest dataset.
+// This leaves 200 bytes for each row of the largest dataset. Take such a body as an `http.Later`,
+// and read it in `request.compute`, or other teams have to wait while it's decoded.
 pub const large_body = http.Options { max_body: 20_000_000, cpu: 2s }
 
 pub fn add_routes(edit router: http.Router<Text>) {
@@ -63,10 +64,15 @@ pub fn view(state: State, team_id: Str, id: Str, dataset: Dataset) -> DatasetVie
   }
 }
 
-fn upload(caller: SignedIn<Text>, request: Request, team: Str, form: multipart.Form) -> Response {
+fn upload(
+  caller: SignedIn<Text>,
+  request: Request,
+  team: Str,
+  body: http.Later<multipart.Form>,
+) -> Response {
   // Outsiders are turned away before any work is done on their file.
   _ = access.viewer_for(database.state(), caller, team)
-  submission = request.compute(() => read_form(form))
+  submission = request.compute(() => read_form(body.read()))
   wants_page = pages.is_wanted_by(request)
   database.write(request, caller, (state, tx) => {
     (id, dataset) = catalog.submit(

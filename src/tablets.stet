@@ -63,8 +63,9 @@ type Dip = F64 where 0.0 <= it <= 90.0
 data SentReading is Json { dip_direction: DipDirection, dip: Dip }
 data SentDataset is Json { name: Name, kind: Kind, spacing: Spacing, readings: List<SentReading> }
 
-fn submit(caller: SignedIn<Text>, request: Request, sent: SentDataset) -> Response {
+fn submit(caller: SignedIn<Text>, request: Request, body: http.Later<SentDataset>) -> Response {
   submission = request.compute(() => {
+    sent = body.read()
     readings = sent.readings.map(
       given => Reading.of_degrees(given.dip_direction, given.dip)
         else panic("its type has those ranges")
