@@ -46,12 +46,26 @@ pub fn Reading.axis(self, kind: Kind) -> Axis {
   }
 }
 
-// A vertical axis can be written with any trend, and a horizontal one with either of two. This
-// picks one spelling for each.
+// A vertical axis can be written with any trend, and a horizontal one with either of two.
+spec fn are_same_line(a: Axis, b: Axis) -> Bool {
+  a.plunge == b.plunge
+    and (a.trend == b.trend
+      or a.plunge == 90
+      or (a.plunge == 0 and (a.trend - b.trend).abs() == 180))
+}
+
+// Picks one spelling for each line.
 pub fn Axis.normalized(self) -> Axis {
+  // The claims on counts and fingerprints call this too, so they wouldn't notice a mistake in it.
+  claim are_same_line(result, self)
+
   if @plunge == 90 { return Axis { trend: 0, plunge: 90 } }
   if @plunge == 0 and @trend >= 180 { return Axis { trend: opposite(@trend), plunge: 0 } }
   self
+}
+
+pub proof fn each_line_has_one_spelling(a: Axis, b: Axis) {
+  claim (a.normalized() == b.normalized()) == are_same_line(a, b)
 }
 
 pub data UnitVector { north: F64, east: F64, down: F64 }
