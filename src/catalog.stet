@@ -63,6 +63,9 @@ fn request_contouring(edit state: State, edit tx: Tx, key: Key) {
 fn queue_job(edit tx: Tx, key: Key) {
   claim Queue.add.calls.size == 1
 
+  // Teams take turns by the job's owner.
+  claim before Queue.add(_, _, owner, _) { owner == key.0 }
+
   (team_id, fingerprint) = key
   Contourings {}.add(edit tx, team_id, Ticket { team_id, fingerprint })
 }
@@ -71,6 +74,14 @@ fn queue_job(edit tx: Tx, key: Key) {
 // finds nothing to do.
 pub fn delete(edit state: State, viewer: Viewer, id: Str) {
   claim if is_valid(old state) { is_valid(state) }
+
+  // That dataset goes, with its readings, and no other does.
+  spec deleted = (viewer.team_id(), id)
+  claim if succeeds {
+    state.datasets.row(deleted) is none and state.readings.row(deleted) is none
+  }
+
+  claim state.datasets.differs_only_at((old state).datasets, deleted)
 
   dataset = viewer.dataset(state, id)
   viewer.require_self_or_lead(dataset.submitted_by)

@@ -9,7 +9,7 @@ import ./contours { Contours }
 import ./dataset { Dataset, Progress }
 import ./orientation { Reading }
 import ./team { Role, Team }
-import ./validity { is_valid }
+import ./validity { inside, is_valid }
 import ./workers { Contourings }
 
 const max_teams_founded = 20
@@ -169,6 +169,15 @@ fn dataset_rules(before: State, after: State, edit tx: Tx) {
 
   kept_by_members = tx.keeps_rule("only a member of its team removes a dataset", by_members)
   proved require kept_by_members
+
+  // This can't run, since a rule can't look inside a row.
+  if not tx.skips_proof {
+    proved require every key: Key {
+      if inside(before.datasets.row(key)) is some(removed) and after.datasets.row(key) is none {
+        removed.submitted_by == tx.user_id or before.role(key.0, tx.user_id) is some(:lead)
+      }
+    }
+  }
 
   is_fixed = after.datasets.all_changes(before.datasets, (key, old_row, new_row) => {
     new_row is none or (old_row is none and new_row?.owner == some(key.0))
