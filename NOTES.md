@@ -1,12 +1,26 @@
 # Notes
 
 ## Open questions
+- **Should anyone be able to sign up?** They can, and the quotas don't count results. One reading at
+  a spacing of 1 is a 300-byte upload with a 140 KB result, so a team can store 1.4 GB, and one
+  account can fill 28 GB in half an hour. A quota on nodes would lower that, but would also refuse
+  teams that use fine grids, and new accounts would get around it. Invitations would close it.
+- **Should someone have to accept a place in a team?** They don't. Anyone who knows their id, as a
+  former teammate does, can add them to a team with a familiar name, or leave them as its last lead.
 - **Which multiples of sigma are levels?** SPEC.md says only that levels are whole multiples. Every
   multiple from 1 up to the highest count is one here, so Kamb's usual steps of two are among them.
 - **Which circle's edge is meant?** Both are covered. A reading exactly on the edge of a counting
   circle is inside it, and a horizontal one, which lies on the net's edge at both its ends, adds
   only one to a node.
+- **Is a millionth of a degree fine enough for the edge?** A reading is counted as it's stored. One
+  that's worked out to more places, so as to lie on the edge, is rounded to just outside it about
+  half the time. Widening the circle by that much would take those in, with some that are outside.
 - **What is a grid spacing measured in?** Here it's whole degrees of arc on the hemisphere.
+- **Should datasets of different spacings be compared?** They're refused, since their nodes don't
+  line up. The alternative is to show the two grids with no differences.
+- **Should a cell be allowed to span lines?** It may, as in any CSV. So a hand-typed ditto mark (")
+  opens a cell that runs to the next one, and the readings in between are left out with no warning.
+  Refusing such cells would also refuse a spreadsheet's notes of several lines.
 
 ## Rules that must always hold
 1. The counting circle is sized so that a uniform fabric of as many readings as mine would expect
@@ -26,6 +40,10 @@
   other columns and blank rows are ignored. Fold axes may be headed `trend` and `plunge`.
 - Cells may be separated by commas, semicolons, tabs or bars, and may have a decimal comma. One bad
   row refuses the whole file, and the reply names its line.
+- Even in a column that's ignored, a row is bad if it lacks a cell, or has a quote that CSV doesn't
+  allow, as in `6" bed`. Lines end in LF or CR LF.
+- A tablet's readings have just `dip_direction` and `dip`, even for fold axes. Any other field
+  refuses the submission.
 - Nodes lie on rings at each multiple of the spacing in plunge, about one spacing apart along the
   ring, with one more at the center. The rim has both ends of each horizontal axis.
 - If no node's count reaches one sigma, there are no levels.
@@ -36,6 +54,8 @@
   After that, the same readings are contoured again.
 - A team's datasets are contoured one at a time. There's no failed status: a job is tried until it's
   done.
+- Up to 64 teams share the workers at once. A further team waits its turn for one of those places,
+  behind at most one dataset of each other team.
 - Asking for a result, a grid, levels or a comparison before it's done gets 409, and so does
   comparing different spacings. Another team's routes get 404.
 - A dataset can't be edited. Its submitter or a lead may delete it.

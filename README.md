@@ -10,6 +10,7 @@ fabric expects three standard deviations, and the levels are the multiples of si
     tmp/main
 
 It listens on `HOST` and `PORT` (127.0.0.1:8080), and keeps its data in the folder `DATA` (data/).
+Give it at least 512 MB of memory, since the largest datasets of 64 teams at once take half of that.
 Sign up, found a team, upload a file, and download its grid:
 
     url=http://127.0.0.1:8080
@@ -70,8 +71,8 @@ So keep the spacing under the result's `radius_degrees`, which is 14 for 300 rea
   the hemisphere, and none is counted from more than a part in 1e11 outside it. That starts from the
   axes as vectors. Turning angles into those is only tested.
 - Readings that plot as the same axes, in any order, have the same fingerprint at the same spacing.
-  For any other readings or spacing, different bytes are hashed. That the fingerprint is their whole
-  SHA-256 is only tested.
+  A vertical or horizontal axis is the same however it's written. For any other readings or spacing,
+  different bytes are hashed. That the fingerprint is their whole SHA-256 is only tested.
 
 **Proved of every route and job,** including any that's added later:
 - A dataset's number of readings and its fingerprint are those of its saved readings, and a saved
@@ -80,12 +81,13 @@ So keep the spacing under the result's `radius_degrees`, which is 14 for 300 rea
   its spacing, every node of its grid, and the counts of its own readings. Where the grid puts its
   nodes, and writing the result as JSON or CSV, are only tested.
 - Only a submission queues a job. It queues one if the team has no contouring with its fingerprint,
-  and none if one of the team's datasets has that fingerprint. Nothing is counted outside a job. That
-  the queue runs each job, and that a job left by a deleted dataset counts nothing twice, are only
-  tested.
+  and none if one of the team's datasets has that fingerprint. The job waits in that team's line, and
+  nothing is counted outside a job. That the job names the right contouring, that the queue runs it,
+  and that a job left by a deleted dataset counts nothing twice, are only tested.
 - Datasets, their readings and finished results are never edited, and a result stays for as long as
   a dataset uses it.
-- Only a lead changes a team, though anyone may leave it, and only a member removes its datasets.
+- Only a lead changes who is in a team, though anyone may leave it. A dataset is removed only by one
+  of the team's leads, or by the member who submitted it. Who may manage keys is only tested.
 - A team's datasets, readings and results can be opened only for someone whose membership has been
   looked up, or for a contouring job. Signing in is only tested.
 
@@ -104,8 +106,9 @@ lead, a new contouring is queued and its team has a job, and the quotas hold.
 
 **Only tested:**
 - The trigonometry and the grid, against a plain model. That includes counting a reading on the edge,
-  despite rounding, and not one a millionth of a degree outside it: for every size of dataset, and
-  through an upload for sizes from 3 to 100,000.
+  despite rounding in the arithmetic, and not one a millionth of a degree outside it: for every size
+  of dataset, and through an upload for sizes from 3 to 100,000. That's the reading as it's stored,
+  to six places.
 - That an accepted dataset is contoured through crashes, power losses and a full disk, that
   teammates who submit at once share a job, and that teams take turns.
 - That the other routes, such as the list, the pages and an upload, show and change nothing of
@@ -113,8 +116,10 @@ lead, a new contouring is queued and its team has a job, and the quotas hold.
   and every reply has to be the same.
 - That two teams' submissions and deletions, in generated orders, get the statuses, jobs and counts
   that a plain list expects, and that a result goes with the last dataset that uses it.
-- Reading files, the downloads, the comparison and the pages.
-- The largest datasets, on the built server, by test/largest.py, which needs Python 3.
+- Reading files, with generated separators, other columns and blank rows.
+- The downloads, the comparison and the pages.
+- The largest datasets, and that no large body or reply holds up other callers. Those run on the
+  built server, by test/largest.py, which needs Python 3.
 
 `stet test` notes that the access test can't judge /events, grid.csv and levels.csv, whose bodies
 name no team. src/privacy.stet and src/secrecy.tests cover those.

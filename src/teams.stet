@@ -51,9 +51,9 @@ fn list_members(caller: SignedIn<Text>, request: Request, team: Str) -> MemberLi
   }
 }
 
-// Adds someone to the team, or changes their role. It takes their id, which they have to hand over,
-// and not their name. Otherwise a stranger could put them in a lookalike team and get their
-// uploads.
+// Adds someone to the team, or changes their role. It takes their id, which only their teammates
+// can see, and not their name. Otherwise any stranger could put them in a lookalike team and get
+// their uploads.
 fn set_member(
   caller: SignedIn<Text>,
   request: Request,

@@ -4,6 +4,7 @@
 // and is tried until it's done. A job does little itself: it hands its tally to the `Counting`
 // workers for each batch. Each team has one job under way, and so at most one batch waiting.
 // Teams therefore take turns batch by batch, and a small dataset isn't stuck behind large ones.
+// Beyond `max_teams_at_once`, they take turns dataset by dataset.
 import cores
 import error
 import json { Json }

@@ -1,6 +1,6 @@
 #!/usr/bin/env python3
 """Runs the built server on the largest datasets, for what a simulation can't show: real counting
-time, fairness while every worker is busy, and a real kill."""
+time, fairness while every worker or core is busy, and a real kill."""
 import concurrent.futures
 import csv
 import functools
