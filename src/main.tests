@@ -100,6 +100,21 @@ test "a bad upload says what's wrong, and saves nothing" with scenarios {
   })
 }
 
+test "a file with ditto marks is refused, and adds no dataset" with scenarios {
+  with_server(() => {
+    ann = sign_up("ann")
+    team = found_team(ann)
+    _ = contoured(ann, team, three_beds)
+    listed = ann.get("{team}/datasets").body
+
+    reply = upload(ann, team, "dip_direction,rock,dip\n120,sandstone,30\n40,\",85\n300,\",10\n")
+    expect reply.status() == 400
+    expect reply.text_at("message").starts_with("line 3 ")
+    expect reply.text_at("message").contains("a cell can't span lines")
+    expect ann.get("{team}/datasets").body == listed
+  })
+}
+
 test "an upload is queued at once, and contoured in the background" with scenarios {
   with_server(() => {
     ann = sign_up("ann")

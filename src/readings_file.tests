@@ -126,3 +126,44 @@ test "blank rows make no difference, wherever they are" (
 
   expect parse(rows.join(""), :joint) == readings
 }
+
+fn spanning_refusal(line: Int) -> Text {
+  "line {line} has a quote that isn't closed, and a cell can't span lines, so a ditto mark or a "
+    + "line break in a note has to go"
+}
+
+test "a ditto mark refuses the file, whatever the separator" {
+  (separator, last_note) = (each(",", ";", "\t", "|"), each("shale", `"`))
+  lines: List<Text> = [
+    "dip_direction,dip,notes",
+    "120,30,sandstone",
+    `121,31,"`,
+    `122,32,"`,
+    "123,33,{last_note}",
+  ]
+  expect refusal(lines.join("\n").replace(",", separator)) == spanning_refusal(3)
+}
+
+test "a note of two lines is refused where it opens" {
+  file = "dip_direction,dip,notes\r\n\r\n120,30,\"two\r\nlines\"\r\n121,31,x\r\n"
+  expect refusal(file) == spanning_refusal(3)
+}
+
+test "a bad line above a ditto mark is the one that's named" {
+  file = "dip_direction,dip,notes\n120,95,x\n121,31,\"\n122,32,\"\n"
+  expect refusal(file) == "line 2 needs a dip direction of 0 to 360 and a dip of 0 to 90"
+}
+
+test "quoted cells within one line are read" {
+  lines: List<Text> = [
+    "dip_direction,dip,notes",
+    `120,30,"sand, 6"" bed"`,
+    `121,31,""""`,
+    `"122","32",""`,
+  ]
+  expect parse(lines.join("\n"), :bedding) == [
+    Reading { dip_direction: 120, dip: 30 },
+    Reading { dip_direction: 121, dip: 31 },
+    Reading { dip_direction: 122, dip: 32 },
+  ]
+}
