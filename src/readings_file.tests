@@ -167,3 +167,64 @@ test "quoted cells within one line are read" {
     Reading { dip_direction: 122, dip: 32 },
   ]
 }
+
+// What someone might type in a column of notes. The first three are good CSV by themselves.
+type Note = word | quoted | quoted_ditto | ditto | opening | closing
+
+table Note.text(self) -> Str {
+  :word         => "grit"
+  :quoted       => "\"sand, 6\"\" bed;\t|\""
+  :quoted_ditto => `""""`
+  :ditto        => `"`
+  :opening      => `"two, or three, or four, or five, or six`
+  :closing      => `lines"`
+}
+
+// A line with three columns of notes, which are before, between and after its angles.
+data Notes { cells: [Note; 3], ends_in_cr_lf: Bool }
+
+fn Notes.line(self, mark: Mark, dip_direction: Str, dip: Str) -> Text {
+  [before, between, after] = @cells
+  cells: List<Text> = [before.text(), dip_direction, between.text(), dip, after.text()]
+  cells.join("{Char(mark.separator())}") + if @ends_in_cr_lf { "\r\n" } else { "\n" }
+}
+
+fn notebook(mark: Mark, header: Notes, rows: [(Reading, Notes)]) -> Text {
+  lines =
+    rows.map(((reading, notes)) => { notes.line(mark, "{reading.dip_direction}", "{reading.dip}") })
+
+  header.line(mark, "dip_direction", "dip") + lines.join("")
+}
+
+const plain_notes = Notes { cells: [:word; 3], ends_in_cr_lf: false }
+
+test "an accepted file has each line's own reading, whatever its notes" (
+  mark: Mark,
+  rows: List<(Reading, Notes)>,
+) {
+  readings = parse(notebook(mark, plain_notes, rows), :joint) catch e {
+    expect e.status == 400
+    return
+  }
+
+  expect readings == rows.map(row => row.0)
+}
+
+type GoodNotes = Notes where it.cells.all(note => note is :word | :quoted | :quoted_ditto)
+type NoteColumn = Int where 0 <= it < 3
+
+test "the first line that leaves a quote open is named, whatever comes after it" (
+  mark: Mark,
+  above: List<(Reading, GoodNotes)>,
+  column: NoteColumn,
+  below: List<(Reading, Notes)>,
+) {
+  var open = plain_notes, good = List<(Reading, Notes)>()
+  open.cells[column] = each(Note.ditto, Note.opening)
+  for (reading, notes) in above { good.push((reading, notes)) }
+  expect parse(notebook(mark, plain_notes, good), :joint) == above.map(row => row.0)
+
+  expect refusal(notebook(mark, open, below)) == spanning_refusal(1)
+  expect refusal(notebook(mark, plain_notes, good + [(two_beds[0], open)] + below))
+    == spanning_refusal(above.size + 2)
+}
