@@ -18,9 +18,6 @@
 - **What is a grid spacing measured in?** Here it's whole degrees of arc on the hemisphere.
 - **Should datasets of different spacings be compared?** They're refused, since their nodes don't
   line up. The alternative is to show the two grids with no differences.
-- **Should a cell be allowed to span lines?** It may, as in any CSV. So a hand-typed ditto mark (")
-  opens a cell that runs to the next one, and the readings in between are left out with no warning.
-  Refusing such cells would also refuse a spreadsheet's notes of several lines.
 
 ## Rules that must always hold
 1. The counting circle is sized so that a uniform fabric of as many readings as mine would expect
@@ -33,13 +30,15 @@
 5. A dataset that was accepted gets contoured, even if the server stops, and another team's large
    uploads don't starve it.
 6. Only my team sees or changes our datasets. Our tablets can add to them, and do nothing else.
+7. An accepted file gives exactly one reading for each line below the header, apart from blank rows,
+   and both angles come from that line.
 
 ## Other rules
 - Angles are rounded to a millionth of a degree as they come in, and a dip direction of 360 is 0.
 - A file needs a header row. Case, spaces, hyphens and underscores in headings don't matter, and
   other columns and blank rows are ignored. Fold axes may be headed `trend` and `plunge`.
 - Cells may be separated by commas, semicolons, tabs or bars, and may have a decimal comma. One bad
-  row refuses the whole file, and the reply names its line.
+  row refuses the whole file, and the reply names the first bad line.
 - Even in a column that's ignored, a row is bad if it lacks a cell, or has a quote that CSV doesn't
   allow, as in `6" bed`. Lines end in LF or CR LF.
 - A tablet's readings have just `dip_direction` and `dip`, even for fold axes. Any other field

@@ -54,6 +54,10 @@ make it a key, which is shown only once:
 degrees. A file is CSV with `dip_direction` and `dip` columns, and up to 100,000 readings. A node's
 `x` and `y` are its place on an equal-area net of radius 1, east and north.
 
+Every row of a file is one line. A quoted cell that isn't closed on the line where it opens refuses
+the whole file with 400, and the message names that line. So take out any ditto mark ("), and any
+line break in a note.
+
 The circle shrinks as a dataset grows, and a reading can fall between the circles of a coarse grid.
 So keep the spacing under the result's `radius_degrees`, which is 14 for 300 readings and 2.4 for
 10,000.
@@ -116,7 +120,8 @@ lead, a new contouring is queued and its team has a job, and the quotas hold.
   and every reply has to be the same.
 - That two teams' submissions and deletions, in generated orders, get the statuses, jobs and counts
   that a plain list expects, and that a result goes with the last dataset that uses it.
-- Reading files, with generated separators, other columns and blank rows.
+- Reading files, with generated separators, other columns, blank rows and ditto marks. That includes
+  that each line of an accepted file gives its own reading.
 - The downloads, the comparison and the pages.
 - The largest datasets, and that no large body or reply holds up other callers. Those run on the
   built server, by test/largest.py, which needs Python 3.

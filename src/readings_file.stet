@@ -10,7 +10,14 @@ const max_columns = 1_000
 // other than the two angles are ignored.
 pub fn parse(file: [u8], kind: Kind) -> List<Reading> fails error.Error {
   text = ascii_of(file)
-  read_rows(find_sheet(text, kind)) catch csv.ParseError(problem) { fail problem.error() }
+  read_rows(find_sheet(text, kind)) catch csv.ParseError(problem) { fail refusal_of(problem) }
+}
+
+fn refusal_of(problem: csv.ParseError) -> error.Error {
+  if problem.kind is not :unclosed_quote { return problem.error() }
+  error.bad_request(
+    "line {problem.line} has a quote that isn't closed, and a cell can't span lines, so a ditto mark or a line break in a note has to go"
+  )
 }
 
 const byte_order_mark = "\u{feff}"
@@ -33,16 +40,32 @@ data Sheet { rows: csv.Reader, width: Size, direction_at: Size, dip_at: Size }
 const separators: List<csv.Separator> = [',', ';', '\t', '|']
 
 // Commas in other columns can mislead the guess, so a separator that gives both headings overrules
-// one that doesn't.
+// one that doesn't. So does one that finds an open quote, which the others take for a stray one.
 fn find_sheet(text: Str, kind: Kind) -> Sheet {
-  guess = csv.guess_separator(text)
-  open_sheet(text, guess, kind) catch refusal {
+  (guess, lines) = (csv.guess_separator(text), through_open_quote(text))
+  open_sheet(lines, guess, kind) catch refusal {
     for separator in separators.filter(other => other != guess) {
-      return open_sheet(text, separator, kind) catch _ { continue }
+      return open_sheet(lines, separator, kind) catch other {
+        if other is csv.ParseError { kind: :unclosed_quote, .. } { fail other }
+        continue
+      }
     }
 
     fail refusal
   }
+}
+
+// Every row is one line, but the CSV reader would let a ditto mark open a cell that runs on to the
+// next one. So the text ends with the first line that has an odd number of quotes, which the reader
+// then refuses, unless an earlier line is bad.
+fn through_open_quote(text: Str) -> Str {
+  var is_open = false
+  for at, byte in text.bytes {
+    if byte == '"' { is_open = not is_open }
+    if byte == '\n' and is_open { return text[..at + 1] }
+  }
+
+  text
 }
 
 fn open_sheet(text: Str, separator: csv.Separator, kind: Kind) -> Sheet {

@@ -228,3 +228,9 @@ test "the first line that leaves a quote open is named, whatever comes after it"
   expect refusal(notebook(mark, plain_notes, good + [(two_beds[0], open)] + below))
     == spanning_refusal(above.size + 2)
 }
+
+test "a wrong guess at the separator neither hides an open heading nor invents one" {
+  (header, rows) = ("dip_direction;dip;e, f, g, h;\"a, b,", "120;30,5;i, j;\n0;90;k, l;\n")
+  expect refusal("{header}\n{rows}") == spanning_refusal(1)
+  expect parse("{header}\"\n{rows}", :bedding) == two_beds
+}

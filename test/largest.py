@@ -202,6 +202,7 @@ def main():
 
         for submit_bad in [
             lambda: ann.upload(quiet_team, rows + rows_of(scattered[:1]), 1),
+            lambda: ann.upload(quiet_team, rows_of(scattered[2:]) + rows_of(scattered[:2], '"'), 1),
             lambda: Client().post("/tablet/datasets", {**day, "readings": readings * 2}, key),
             lambda: ann.upload(quiet_team, "", 1, header="\xff" * NEARLY_MAX_BODY),  # not UTF-8
         ]:
