@@ -234,3 +234,8 @@ test "a wrong guess at the separator neither hides an open heading nor invents o
   expect refusal("{header}\n{rows}") == spanning_refusal(1)
   expect parse("{header}\"\n{rows}", :bedding) == two_beds
 }
+
+test "a row of ditto marks between tabs isn't taken for a blank one" {
+  file = "dip_direction\tdip\n120\t30\n\"\t\"\n300\t10\n"
+  expect refusal(file) == "line 3 doesn't have a cell for each heading"
+}
