@@ -239,3 +239,22 @@ test "a row of ditto marks between tabs isn't taken for a blank one" {
   file = "dip_direction\tdip\n120\t30\n\"\t\"\n300\t10\n"
   expect refusal(file) == "line 3 doesn't have a cell for each heading"
 }
+
+type Cell = empty | spaces | ditto
+type Cells = List<Cell> where it.size <= 6
+
+table Cell.text(self) -> Str {
+  :empty  => ""
+  :spaces => "  "
+  :ditto  => `"`
+}
+
+test "a line with a ditto mark and no angles is never passed over" (
+  layout: Layout,
+  before: Cells,
+  after: Cells,
+) {
+  cells = (before + [Cell.ditto] + after).map(cell => cell.text())
+  line = cells.join("{Char(layout.mark.separator())}")
+  expect refusal(layout.rows(two_beds).join("") + line).contains("line 4")
+}
