@@ -1,6 +1,9 @@
 # Notes
 
 ## Open questions
+- **Is a row of ditto marks between tabs blank?** Not here. CSV reads two of them as one quoted cell
+  that holds a tab, so the row would be skipped and its reading lost, against rule 7. It's refused,
+  as it is with the other separators. That also refuses an empty row in which a cell really is a tab.
 - **Should anyone be able to sign up?** They can, and the quotas don't count results. One reading at
   a spacing of 1 is a 300-byte upload with a 140 KB result, so a team can store 1.4 GB, and one
   account can fill 28 GB in half an hour. A quota on nodes would lower that, but would also refuse

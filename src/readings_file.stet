@@ -35,7 +35,13 @@ fn ascii_of(file: [u8]) -> Text {
 }
 
 // A file whose header has been read.
-data Sheet { rows: csv.Reader, width: Size, direction_at: Size, dip_at: Size }
+data Sheet {
+  rows: csv.Reader,
+  separator: csv.Separator,
+  width: Size,
+  direction_at: Size,
+  dip_at: Size,
+}
 
 const separators: List<csv.Separator> = [',', ';', '\t', '|']
 
@@ -71,11 +77,12 @@ fn through_open_quote(text: Str) -> Str {
 fn open_sheet(text: Str, separator: csv.Separator, kind: Kind) -> Sheet {
   var rows = csv.reader(text, separator)
   rows.max_cells = max_columns
-  error.check(next_filled(edit rows), "the file is empty")
+  error.check(next_filled(edit rows, separator), "the file is empty")
 
   headings = rows.row.map(plain_heading)
   Sheet {
     rows,
+    separator,
     width: headings.size,
     direction_at: find_column(headings, kind, "dipdirection", "trend"),
     dip_at: find_column(headings, kind, "dip", "plunge"),
@@ -83,10 +90,10 @@ fn open_sheet(text: Str, separator: csv.Separator, kind: Kind) -> Sheet {
 }
 
 fn read_rows(take sheet: Sheet) -> List<Reading> {
-  Sheet { width, direction_at, dip_at, .. } = sheet
+  Sheet { separator, width, direction_at, dip_at, .. } = sheet
   var rows = sheet.rows
   var readings = List<Reading>()
-  while next_filled(edit rows) {
+  while next_filled(edit rows, separator) {
     // An extra cell may be a decimal comma that has shifted the columns.
     error.check(rows.row.size == width, "line {rows.line} doesn't have a cell for each heading")
     error.check(readings.size < max_readings, "the file has over {max_readings} readings")
@@ -101,9 +108,10 @@ fn read_rows(take sheet: Sheet) -> List<Reading> {
 }
 
 // Moves on to the next row that isn't blank, or returns false if there's none.
-fn next_filled(edit rows: csv.Reader) -> Bool {
+fn next_filled(edit rows: csv.Reader, separator: csv.Separator) -> Bool {
   while rows.next() {
-    if not rows.row.all(cell => cell.is_blank()) { return true }
+    // Two ditto marks with a tab between them are read as one cell, which holds just that tab.
+    if not rows.row.all(cell => cell.is_blank() and not cell.has(separator)) { return true }
   }
 
   false
