@@ -3,24 +3,7 @@
 ## Open questions
 - **Is a row of ditto marks between tabs blank?** Not here. CSV reads two of them as one quoted cell
   that holds a tab, so the row would be skipped and its reading lost, against rule 7. It's refused,
-  as it is with the other separators. That also refuses an empty row in which a cell really is a tab.
-- **Should anyone be able to sign up?** They can, and the quotas don't count results. One reading at
-  a spacing of 1 is a 300-byte upload with a 140 KB result, so a team can store 1.4 GB, and one
-  account can fill 28 GB in half an hour. A quota on nodes would lower that, but would also refuse
-  teams that use fine grids, and new accounts would get around it. Invitations would close it.
-- **Should someone have to accept a place in a team?** They don't. Anyone who knows their id, as a
-  former teammate does, can add them to a team with a familiar name, or leave them as its last lead.
-- **Which multiples of sigma are levels?** SPEC.md says only that levels are whole multiples. Every
-  multiple from 1 up to the highest count is one here, so Kamb's usual steps of two are among them.
-- **Which circle's edge is meant?** Both are covered. A reading exactly on the edge of a counting
-  circle is inside it, and a horizontal one, which lies on the net's edge at both its ends, adds
-  only one to a node.
-- **Is a millionth of a degree fine enough for the edge?** A reading is counted as it's stored. One
-  that's worked out to more places, so as to lie on the edge, is rounded to just outside it about
-  half the time. Widening the circle by that much would take those in, with some that are outside.
-- **What is a grid spacing measured in?** Here it's whole degrees of arc on the hemisphere.
-- **Should datasets of different spacings be compared?** They're refused, since their nodes don't
-  line up. The alternative is to show the two grids with no differences.
+  as it is with the other separators. So is an empty row in which a cell really is a tab.
 
 ## Rules that must always hold
 1. The counting circle is sized so that a uniform fabric of as many readings as mine would expect
@@ -35,9 +18,15 @@
 6. Only my team sees or changes our datasets. Our tablets can add to them, and do nothing else.
 7. An accepted file gives exactly one reading for each line below the header, apart from blank rows,
    and both angles come from that line.
+8. When the server has a team code, no team is founded without it. The code is never in a reply, a
+   log line or the stored data.
 
 ## Other rules
 - Angles are rounded to a millionth of a degree as they come in, and a dip direction of 360 is 0.
+  A reading is counted as it's stored, even if rounding took it just outside a circle.
+- The edge in rule 3 is both the counting circle's and the net's. A reading exactly on the first is
+  inside the circle. A horizontal one, which lies on the second at both its ends, adds only one to a
+  node.
 - A file needs a header row. Case, spaces, hyphens and underscores in headings don't matter, and
   other columns and blank rows are ignored. Fold axes may be headed `trend` and `plunge`.
 - Cells may be separated by commas, semicolons, tabs or bars, and may have a decimal comma. One bad
@@ -46,9 +35,11 @@
   allow, as in `6" bed`. Lines end in LF or CR LF.
 - A tablet's readings have just `dip_direction` and `dip`, even for fold axes. Any other field
   refuses the submission.
+- A spacing is in whole degrees of arc on the hemisphere.
 - Nodes lie on rings at each multiple of the spacing in plunge, about one spacing apart along the
   ring, with one more at the center. The rim has both ends of each horizontal axis.
-- If no node's count reaches one sigma, there are no levels.
+- Every multiple of sigma from 1 up to the highest count is a level. If no node's count reaches one
+  sigma, there are no levels.
 - In grid.csv, `level` is the highest contour that the node reaches, in sigmas, or 0.
 - Readings are "the same" if they plot as the same axes, in any order. Submitting them again adds a
   dataset, which shares the first one's status and result.
@@ -61,8 +52,11 @@
 - Asking for a result, a grid, levels or a comparison before it's done gets 409, and so does
   comparing different spacings. Another team's routes get 404.
 - A dataset can't be edited. Its submitter or a lead may delete it.
-- Anyone may sign up and found a team. Anyone may leave one, except its last lead. Accounts and teams
-  can't be deleted.
+- Anyone may sign up. Anyone who's signed in may found a team, with the team code if the server has
+  one. A `code` that isn't text is a wrong one. With no team code, any `code` is ignored.
+- A lead may add someone to a team without their consent. Anyone may leave one, except its last
+  lead. Accounts and teams can't be deleted.
 - A tablet's key ends when it's revoked, or when its maker stops being a lead of the team.
 - Limits: 20 teams founded by one member; 1,000 members, 100 keys, 10,000 datasets and 10,000,000
-  readings in a team; 20 MB in a submission; 1,000 columns in a file; 200 bytes in a name.
+  readings in a team; 20 MB in a submission; 1,000 columns in a file; 200 bytes in a name. There's
+  no quota on nodes.
