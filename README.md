@@ -11,6 +11,13 @@ fabric expects three standard deviations, and the levels are the multiples of si
 
 It listens on `HOST` and `PORT` (127.0.0.1:8080), and keeps its data in the folder `DATA` (data/).
 Give it at least 512 MB of memory, since the largest datasets of 64 teams at once take half of that.
+
+**Set `TEAM_CODE` before you let strangers reach it.** Anyone can sign up, and a team can store
+gigabytes, so without a code anyone can fill the disk. With one, `POST /teams` gets 403 unless its
+`code` is exactly that text, and nothing else needs it. Choose one that can't be guessed. If it has
+under 16 bytes, or is empty, the server won't start. Setting or changing it leaves existing teams as
+they are.
+
 Sign up, found a team, upload a file, and download its grid:
 
     url=http://127.0.0.1:8080
@@ -37,7 +44,7 @@ make it a key, which is shown only once:
 | Route | What it does |
 |-|-|
 | `POST /join`, `/login`, `/logout`, `GET /me` | Accounts. A session is a cookie, and `/me` has your id |
-| `POST /teams`, `GET /teams` | Founds a team, which you then lead, and lists yours |
+| `POST /teams`, `GET /teams` | Founds a team, which you then lead, from a `name` and any team `code`, and lists yours |
 | `GET /teams/:team/members` | Lists its members |
 | `PUT`, `DELETE /teams/:team/members/:id` | A lead gives someone a `role`, `lead` or `member`, or removes them |
 | `POST`, `GET /teams/:team/keys`, `DELETE …/keys/:id` | A lead makes, lists and revokes tablets' keys |
@@ -122,6 +129,8 @@ lead, a new contouring is queued and its team has a job, and the quotas hold.
   that a plain list expects, and that a result goes with the last dataset that uses it.
 - Reading files, with generated separators, other columns, blank rows and ditto marks. That includes
   that each line of an accepted file gives its own reading.
+- That only the team code founds a team, that a short one stops the server, and that it's in no
+  reply, log line or stored file.
 - The downloads, the comparison and the pages.
 - The largest datasets, and that no large body or reply holds up other callers. Those run on the
   built server, by test/largest.py, which needs Python 3.

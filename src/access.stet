@@ -1,6 +1,7 @@
 // Who may do what. Handlers look inside a team's rows only through these functions, and don't test
 // the caller themselves.
 import error
+import settings
 import server/api_keys
 import server/http
 import server/jobs
@@ -12,6 +13,7 @@ import ./orientation { Reading }
 import ./state { State }
 import ./tally { Source }
 import ./team { Role }
+import ./team_code { TeamCode }
 import ./validity { inside, is_own_result, is_valid }
 import ./workers { Ticket }
 
@@ -85,6 +87,17 @@ pub fn Viewer.contoured(self, state: State, id: Str) -> (Dataset, Contours) {
   stored = state.results.get((@team_id(), dataset.fingerprint))
     else fail error.conflict("the dataset hasn't been contoured yet", code: "not_finished")
   (dataset, @open(stored))
+}
+
+// Someone who may found a team.
+pub check Founder {}
+
+pub fn founder_for(sent_code: Str?) -> Founder {
+  if not settings.Given<TeamCode>.get().admits(sent_code) {
+    fail error.forbidden("founding a team needs this server's team code", code: "wrong_team_code")
+  }
+
+  Founder {}
 }
 
 // Someone who may add datasets to a team.

@@ -22,6 +22,7 @@ import ./results
 import ./state { database }
 import ./tablets
 import ./tally
+import ./team_code { TeamCode }
 import ./teams
 import ./workers
 
@@ -59,11 +60,13 @@ fn sign_in(request: http.SignInRequest) -> auth.SignIn<Text> {
   members.identify_caller(request, database.members())
 }
 
-// HOSTS lists the names that the server answers to, and DATA is the folder for its data.
+// HOSTS lists the names that the server answers to, DATA is the folder for its data, and TEAM_CODE
+// is what it asks of anyone who founds a team.
 fn main() {
   system.private_file_modes()  // so that this machine's other users can't read what it saves
   host = settings.host("HOST") else "127.0.0.1"
   port = settings.port("PORT") else 8080
+  team_code = TeamCode.from_settings()
   http_config = http.Config { max_body: 65_536, logged_params: ["team", "id"] }
 
   // A session is a cookie, so that a browser can post the upload form and follow download links.
@@ -72,7 +75,8 @@ fn main() {
   // Check the settings first, since opening the data may upgrade it, and that can't be undone.
   http_config.validate(host)
   with saved_state.Store = saved_state_disk.open(database, store_options),
-      workers.Counting = workers.new_queue() {
+      workers.Counting = workers.new_queue(),
+      settings.Given = settings.give(team_code) {
     cores.each(config.core_count(port), _ => {
       http.serve(
         host,

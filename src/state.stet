@@ -4,7 +4,7 @@ import server/jobs { Queue }
 import server/private_rows { Private }
 import server/saved_state { Tx }
 import server/store
-import ./access { Viewer }
+import ./access { Founder, Viewer }
 import ./contours { Contours }
 import ./dataset { Dataset, Progress }
 import ./orientation { Reading }
@@ -76,7 +76,7 @@ pub fn State.team(self, viewer: Viewer) -> Team {
 }
 
 // Adds a team that's led by whoever the change is for, and returns its id.
-pub fn State.found_team(edit self, edit tx: Tx, name: team.Name) -> Text {
+pub fn State.found_team(edit self, edit tx: Tx, _: Founder, name: team.Name) -> Text {
   id = tx.new_id()
   @teams.insert(id, Team(name, tx.user_id))
   id

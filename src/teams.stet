@@ -15,13 +15,16 @@ pub fn add_routes(edit router: http.Router<Text>) {
   router.write("DELETE /teams/:team/members/:id", remove_member)
 }
 
-data NewTeam is Json { name: Name }
+// `code` may be any JSON, since a server with no team code ignores it.
+data NewTeam is Json { name: Name, code: json.RawJson? }
+
 data TeamView is Json { id: Text, name: Text, role: Role }
 data TeamList is Json { teams: List<TeamView> }
 
 fn create(caller: SignedIn<Text>, request: Request, new: NewTeam) -> Response {
+  founder = access.founder_for(json.try_decode<Text>(new.code?.text() else "null"))
   database.write(request, caller, (state, tx) => {
-    id = state.found_team(edit tx, new.name)
+    id = state.found_team(edit tx, founder, new.name)
     Created(TeamView { id, name: new.name, role: :lead }).respond()
   })
 }
