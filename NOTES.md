@@ -4,6 +4,9 @@
 - **Is a row of ditto marks between tabs blank?** Not here. CSV reads two of them as one quoted cell
   that holds a tab, so the row would be skipped and its reading lost, against rule 7. It's refused,
   as it is with the other separators. So is an empty row in which a cell really is a tab.
+- **May a hash that covers the team code be stored?** If `POST /teams` has an `Idempotency-Key`, a
+  hash of the whole request is kept for a day, so that a retry gets the same team. Someone who can
+  read the data folder could test guesses at a weak code against it. Without it, a retry gets 409.
 
 ## Rules that must always hold
 1. The counting circle is sized so that a uniform fabric of as many readings as mine would expect

@@ -99,6 +99,9 @@ So keep the spacing under the result's `radius_degrees`, which is 14 for 300 rea
   a dataset uses it.
 - Only a lead changes who is in a team, though anyone may leave it. A dataset is removed only by one
   of the team's leads, or by the member who submitted it. Who may manage keys is only tested.
+- A team is founded only once a code has been admitted in the same request, and changing a team's
+  members never makes a new one. A server with a team code admits exactly that text, and one without
+  admits anything. Reading the setting, and the `code` in a request, are only tested.
 - A team's datasets, readings and results can be opened only for someone whose membership has been
   looked up, or for a contouring job. Signing in is only tested.
 
@@ -129,8 +132,8 @@ lead, a new contouring is queued and its team has a job, and the quotas hold.
   that a plain list expects, and that a result goes with the last dataset that uses it.
 - Reading files, with generated separators, other columns, blank rows and ditto marks. That includes
   that each line of an accepted file gives its own reading.
-- That only the team code founds a team, that a short one stops the server, and that it's in no
-  reply, log line or stored file.
+- That a short team code stops the server before it opens its data, and that the code is in no
+  reply, log line or stored file. test/team_code.py also tries that on the built server.
 - The downloads, the comparison and the pages.
 - The largest datasets, and that no large body or reply holds up other callers. Those run on the
   built server, by test/largest.py, which needs Python 3.

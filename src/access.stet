@@ -93,6 +93,8 @@ pub fn Viewer.contoured(self, state: State, id: Str) -> (Dataset, Contours) {
 pub check Founder {}
 
 pub fn founder_for(sent_code: Str?) -> Founder {
+  claim succeeds == (TeamCode.admits(sent: sent_code) returned true)
+
   if not settings.Given<TeamCode>.get().admits(sent_code) {
     fail error.forbidden("founding a team needs this server's team code", code: "wrong_team_code")
   }

@@ -36,6 +36,11 @@ claim never uses private_rows.read_as except [
 // A route could get hold of a waiting job, and `input_for` doesn't ask whose it is.
 claim never uses access.input_for except [workers.contour]
 
+// No route or job founds a team, unless the code that it was sent has been admitted.
+claim before state.State.found_team(_, _, _, _) inside teams.create {
+  TeamCode.admits returned true
+}
+
 // No route or job can queue a job, except by submitting a dataset, whose claims say when it does.
 claim never uses jobs.Queue.add except [catalog.queue_job]
 claim never uses catalog.queue_job except [catalog.submit]

@@ -84,6 +84,9 @@ pub fn State.found_team(edit self, edit tx: Tx, _: Founder, name: team.Name) -> 
 
 // A role of none takes the member out of the team.
 pub fn State.set_role(edit self, edit tx: Tx, viewer: Viewer, member_id: Str, role: Role?) {
+  // Only `found_team` adds a team.
+  claim every id: Text { (@teams.row(id) is none) == ((old @teams).row(id) is none) }
+
   var changed = @team(viewer)
   if role is some(given) {
     changed.roles[member_id] = given

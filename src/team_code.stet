@@ -20,6 +20,11 @@ pub fn TeamCode.from_settings() -> TeamCode {
 }
 
 pub fn TeamCode.admits(self, sent: Str?) -> Bool {
+  claim result == match @expected {
+    some(code) => sent is some(text) and text.bytes == code.expose().bytes
+    none => true
+  }
+
   expected = @expected else return true
   sha256.constant_time_eq(expected.expose(), sent else return false)
 }
