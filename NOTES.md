@@ -1,13 +1,5 @@
 # Notes
 
-## Open questions
-- **Is a row of ditto marks between tabs blank?** Not here. CSV reads two of them as one quoted cell
-  that holds a tab, so the row would be skipped and its reading lost, against rule 7. It's refused,
-  as it is with the other separators. So is an empty row in which a cell really is a tab.
-- **May a hash that covers the team code be stored?** If `POST /teams` has an `Idempotency-Key`, a
-  hash of the whole request is kept for a day, so that a retry gets the same team. Someone who can
-  read the data folder could test guesses at a weak code against it. Without it, a retry gets 409.
-
 ## Rules that must always hold
 1. The counting circle is sized so that a uniform fabric of as many readings as mine would expect
    exactly three standard deviations in it.
@@ -18,11 +10,15 @@
    job runs.
 5. A dataset that was accepted gets contoured, even if the server stops, and another team's large
    uploads don't starve it.
-6. Only my team sees or changes our datasets. Our tablets can add to them, and do nothing else.
+6. Only my team sees or changes our datasets, or sees our nets. Our tablets can add datasets, and do
+   nothing else.
 7. An accepted file gives exactly one reading for each line below the header, apart from blank rows,
    and both angles come from that line.
 8. When the server has a team code, no team is founded without it. The code is never in a reply, a
    log line or the stored data.
+9. Apart from rounding to six places, every node that reaches a drawn level is within or on that
+   level's outline, and every other node is outside it.
+10. Every line is at a whole multiple of its own dataset's sigma, even beside another.
 
 ## Other rules
 - Angles are rounded to a millionth of a degree as they come in, and a dip direction of 360 is 0.
@@ -36,6 +32,8 @@
   row refuses the whole file, and the reply names the first bad line.
 - Even in a column that's ignored, a row is bad if it lacks a cell, or has a quote that CSV doesn't
   allow, as in `6" bed`. Lines end in LF or CR LF.
+- A row of ditto marks between tabs isn't blank, and is refused. So is an empty row in which a cell
+  really is a tab.
 - A tablet's readings have just `dip_direction` and `dip`, even for fold axes. Any other field
   refuses the submission.
 - A spacing is in whole degrees of arc on the hemisphere.
@@ -52,11 +50,32 @@
   done.
 - Up to 64 teams share the workers at once. A further team waits its turn for one of those places,
   behind at most one dataset of each other team.
-- Asking for a result, a grid, levels or a comparison before it's done gets 409, and so does
+- Asking for a result, a grid, levels, a net or a comparison before it's done gets 409, and so does
   comparing different spacings. Another team's routes get 404.
+- A net's caller and datasets are checked before its options. `/contours` ignores `dots` and
+  `beside`. An interval is written in digits alone.
+- A line crosses between neighboring nodes where the count, changing evenly across the net, equals
+  its level. Between two nodes of the rim, it changes evenly along the arc. Lines aren't smoothed,
+  and never cross.
+- A node that's exactly at a level reaches it, so a line may shrink to a point, which is given
+  twice. A level that every node reaches has no lines.
+- Where a level meets the rim, it also meets it directly opposite. If a line only touches the rim,
+  at a node that's exactly at its level, that may be as a single point.
+- In a picture, north is up and east is right. Level 3 is dashed, each band is a darker gray than
+  the one below, and below the lowest level is white. A horizontal reading has one dot.
+- A caption has the name, kind, number of readings, spacing, interval and highest count in sigmas.
+  It warns "Coarse grid" if the spacing is over the counting circle's radius, and says "No
+  contours" if no level is drawn. A long name is shortened, and a character that XML forbids is
+  shown as U+FFFD.
+- Nets side by side share one interval and one key. The higher peak in sigmas decides the default
+  interval and the smallest one. Their spacings may differ, and a dataset may be beside itself.
+- The form at `/view` offers the finished datasets among the team's latest 50, and any older one
+  that's already beside.
 - A dataset can't be edited. Its submitter or a lead may delete it.
 - Anyone may sign up. Anyone who's signed in may found a team, with the team code if the server has
   one. A `code` that isn't text is a wrong one. With no team code, any `code` is ignored.
+- If `POST /teams` has an `Idempotency-Key`, a hash of the whole request, which covers the code, is
+  kept for a day, so that a retry gets the same team.
 - A lead may add someone to a team without their consent. Anyone may leave one, except its last
   lead. Accounts and teams can't be deleted.
 - A tablet's key ends when it's revoked, or when its maker stops being a lead of the team.
