@@ -1,5 +1,11 @@
 # Notes
 
+## Open questions
+- **Does "lines never cross" hold apart from rounding, as rule 9 does?** It's taken so here. Where a
+  line passes within a few millionths of a node, rounding its points to six places can make two
+  stretches overlap by about a millionth of the net's radius. Preventing that would move points off
+  their level by more than rounding does.
+
 ## Rules that must always hold
 1. The counting circle is sized so that a uniform fabric of as many readings as mine would expect
    exactly three standard deviations in it.

@@ -70,7 +70,7 @@ pub proof fn each_line_has_one_spelling(a: Axis, b: Axis) {
 
 pub data UnitVector { north: F64, east: F64, down: F64 }
 
-fn radians(angle: Degrees) -> F64 { (F64(angle.units) / 1e6).to_radians() }
+pub fn radians(angle: Degrees) -> F64 { (F64(angle.units) / 1e6).to_radians() }
 
 pub fn Axis.vector(self) -> UnitVector {
   (trend, plunge) = (radians(@trend), radians(@plunge))
@@ -90,4 +90,14 @@ pub fn Axis.on_net(self) -> (F64, F64) {
   vector = @vector()
   scale = (1.0 + vector.down).sqrt()
   (vector.east / scale, vector.north / scale)
+}
+
+// A place on that net, as it's sent.
+pub type Point = (Coordinate, Coordinate)
+pub type Coordinate = Decimal(6)
+
+pub fn to_point(exact: (F64, F64)) -> Point { (coordinate(exact.0), coordinate(exact.1)) }
+
+fn coordinate(exact: F64) -> Coordinate {
+  Coordinate.from_float(exact, :half_even) else panic("it's from -1 to 1")
 }

@@ -7,7 +7,7 @@ import server/verbs { Verbs }
 import ./access
 import ./contours { Contours }
 import ./dataset { Dataset }
-import ./orientation { Axis, Degrees, Kind }
+import ./orientation { Axis, Coordinate, Degrees, Kind }
 import ./state { State, database }
 
 pub fn add_routes(edit router: http.Router<Text>) {
@@ -52,15 +52,10 @@ fn summary_of(dataset: Dataset, found: Contours) -> Summary {
 
 // Where a node is on the hemisphere, and on an equal-area net of radius 1.
 data Place is Json { trend: Degrees, plunge: Degrees, x: Coordinate, y: Coordinate }
-type Coordinate = Decimal(6)
 
 fn place_of(axis: Axis) -> Place {
-  (x, y) = axis.on_net()
-  Place { trend: axis.trend, plunge: axis.plunge, x: coordinate(x), y: coordinate(y) }
-}
-
-fn coordinate(exact: F64) -> Coordinate {
-  Coordinate.from_float(exact, :half_even) else panic("it's from -1 to 1")
+  (x, y) = orientation.to_point(axis.on_net())
+  Place { trend: axis.trend, plunge: axis.plunge, x, y }
 }
 
 data NodeView is Json { place: format.Flat<Place>, count: Int }
