@@ -54,8 +54,14 @@ pub fn await_done(member: TestClient, dataset: Str) {
 }
 
 // Uploads a file, waits for it to be contoured, and returns the dataset's path.
-pub fn contoured(member: TestClient, team: Str, file: Str, spacing: Str = "30") -> Text {
-  dataset = path_of(team, upload(member, team, file, spacing))
+pub fn contoured(
+  member: TestClient,
+  team: Str,
+  file: Str,
+  spacing: Str = "30",
+  kind: Str = "bedding",
+) -> Text {
+  dataset = path_of(team, upload(member, team, file, spacing, kind))
   await_done(member, dataset)
   dataset
 }

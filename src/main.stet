@@ -16,6 +16,7 @@ import ./catalog
 import ./datasets
 import ./downloads
 import ./kamb
+import ./nets
 import ./pages
 import ./privacy
 import ./results
@@ -55,6 +56,7 @@ fn add_routes(edit router: http.Router<Text>) {
   datasets.add_routes(edit router)
   results.add_routes(edit router)
   downloads.add_routes(edit router)
+  nets.add_routes(edit router)
   tablets.add_routes(edit router)
   pages.add_routes(edit router)
   workers.start(edit router)

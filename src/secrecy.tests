@@ -14,6 +14,10 @@ fn with_server(scene: fn()) { scenarios.run(main.main, scene) }
 
 const other_beds = "dip_direction,dip\n0,0\n10,5\n200,60\n210,65\n"
 
+// At spacing 90, every node counts all of these, so their levels have no lines to add coordinates
+// to the next scene's words.
+const close_beds = "dip_direction,dip\n225,55\n220,50\n230,60\n"
+
 // After the scene, the outsiders call every route with every id and word that it had. That takes
 // time by the cube of their number, so keep it short.
 test "another team can't tell that we've contoured the readings that it submits" {
@@ -22,9 +26,9 @@ test "another team can't tell that we've contoured the readings that it submits"
     (ann, bo) = (sign_up("ann"), sign_up("bo"))
     (anns_team, bos_team) = (found_team(ann), found_team(bo))
     key = create_key(bo, bos_team)
-    _ = worlds.secretly(owner: ann, outsiders: [bo], () => upload(ann, anns_team, three_beds, "90"))
+    _ = worlds.secretly(owner: ann, outsiders: [bo], () => upload(ann, anns_team, close_beds, "90"))
     wait(1s)
-    _ = upload(bo, bos_team, three_beds, "90")
+    _ = upload(bo, bos_team, close_beds, "90")
     wait(1s)
 
     // The test can't make up these requests.

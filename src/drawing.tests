@@ -1,0 +1,176 @@
+// Scenes that follow datasets from the upload to the drawn net.
+import json { Json }
+import server/scenarios { TestClient, anonymous, checkpoint, kill, set_disk_fault, start, wait }
+import ./clients {
+  add_member, await_done, contoured, create_key, found_team, path_of, sign_up, tablet_with,
+  three_beds, upload,
+}
+import ./main
+import ./plane { Spot }
+
+with scenarios
+
+// Plays a scene with a lead and their team's path.
+fn with_team(scene: fn(TestClient, Str)) {
+  scenarios.run(main.main, () => {
+    ann = sign_up("ann")
+    scene(ann, found_team(ann))
+  })
+}
+
+fn file_of(rows: [(Int, Str)]) -> Text {
+  "dip_direction,dip\n" + rows.map(((times, row)) => "{row}\n".repeat(times)).join("")
+}
+
+fn flat_beds(ann: TestClient, team: Str) -> Text {
+  contoured(ann, team, file_of([(9, "0,0")]), "90")
+}
+
+fn upright_joints(ann: TestClient, team: Str) -> Text {
+  contoured(ann, team, file_of([(9, "90,90")]), "90", "joint")
+}
+
+fn two_joint_sets(ann: TestClient, team: Str) -> Text {
+  contoured(ann, team, file_of([(300, "120,30"), (15, "300,80")]), "5", "joint")
+}
+
+fn fold_axes(ann: TestClient, team: Str, times: Int) -> Text {
+  contoured(ann, team, file_of([(times, "45,35")]), "90", "fold_axis")
+}
+
+data Level is Json { sigmas: Int, count: F64, lines: List<List<Spot>> }
+data Lines is Json { interval: Int, levels: List<Level> }
+
+fn lines_of(member: TestClient, dataset: Str, query: Str = "") -> Lines {
+  json.try_decode<Lines>(member.get("{dataset}/contours{query}").body) else panic("it has lines")
+}
+
+fn Lines.sigmas(self) -> List<Int> { @levels.map(level => level.sigmas) }
+
+fn is_closed(line: [Spot]) -> Bool { line.first() == line.last() }
+
+test "flat beds have a closed line around the center at each level" {
+  with_team((ann, team) => {
+    beds = flat_beds(ann, team)
+    drawn = lines_of(ann, beds)
+    expect drawn.interval == 1 and drawn.sigmas() == [1, 2, 3, 4, 5, 6]
+    expect drawn.levels[2].count == 4.5
+    expect drawn.levels[2].lines == [[(0.0, 0.5), (0.5, 0.0), (0.0, -0.5), (-0.5, 0.0), (0.0, 0.5)]]
+    expect drawn.levels[5].lines == [[(0.0, 0.0), (0.0, 0.0)]]
+
+    expect lines_of(ann, beds, "?interval=4").sigmas() == [3, 4]
+    expect lines_of(ann, beds, "?interval=7").sigmas() == [3]
+    expect lines_of(ann, beds, "?interval=") == drawn
+    for bad in ["0", "-2", "2.5", "x", "100001"] {
+      expect ann.get("{beds}/contours?interval={bad}").status() == 400
+    }
+  })
+}
+
+test "upright joints have lines that end on the rim, in the east and the west" {
+  with_team((ann, team) => {
+    expect lines_of(ann, upright_joints(ann, team)).levels[2].lines == [
+      [(0.707107, -0.707107), (0.5, 0.0), (0.707107, 0.707107)],
+      [(-0.707107, 0.707107), (-0.5, 0.0), (-0.707107, -0.707107)],
+    ]
+  })
+}
+
+const main_set: Spot = (-0.316987, 0.183013)
+
+fn trend_of(spot: Spot) -> F64 { (spot.0.atan2(spot.1).to_degrees() + 360.0) % 360.0 }
+
+test "a minor joint set shows at level 3, beside a strong one" {
+  with_team((ann, team) => {
+    joints = two_joint_sets(ann, team)
+    drawn = lines_of(ann, joints)
+    expect drawn.interval == 10 and drawn.sigmas() == [3, 10, 20, 30, 40, 50, 60, 70, 80, 90, 100]
+    expect drawn.levels[1].lines.size == 1 and drawn.levels[0].lines.size == 3
+    for level in drawn.levels[..2] {
+      closed = level.lines.filter(line => is_closed(line))
+      expect closed.size == 1 and plane.clockwise_turns(closed[0], main_set) == 1
+    }
+
+    open = drawn.levels[0].lines.filter(line => not is_closed(line))
+    for trend in [120.0, 300.0] {
+      expect open.any(line => {
+        (from, to) = (trend_of(line[0]), trend_of(line[line.size - 1]))
+        trend - 20.0 < to < trend < from < trend + 20.0
+      })
+    }
+
+    refused = ann.get("{joints}/contours?interval=2")
+    expect refused.status() == 400 and refused.text_at("message").ends_with("allowed is 3")
+    expect lines_of(ann, joints, "?interval=3").levels.size == 34
+  })
+}
+
+test "levels that every node reaches have no lines, and a grid that misses all has no levels" {
+  with_team((ann, team) => {
+    one = lines_of(ann, fold_axes(ann, team, 1))
+    expect one.sigmas() == [1, 2, 3] and one.levels.all(level => level.lines.is_empty())
+    expect ann.get("{fold_axes(ann, team, 100)}/contours").body == `{"interval":1,"levels":[]}`
+  })
+}
+
+const routes: [Str] = ["contours"]
+
+test "drawing queues no job and changes no result, and is the same after a restart" {
+  with_team((ann, team) => {
+    beds = contoured(ann, team, three_beds)
+    result = ann.get("{beds}/result").body
+    since = checkpoint()
+    before = routes.map(route => ann.get("{beds}/{route}").body)
+    kill()
+    start([])
+    expect routes.map(route => ann.get("{beds}/{route}").body) == before
+    wait(1m)
+    expect ann.get("{beds}/result").body == result
+    expect not since.log_lines().any(line => line.contains("contoured"))
+  })
+}
+
+test "only the team sees a net, and only while its dataset exists" {
+  with_team((ann, team) => {
+    (bo, cy) = (sign_up("bo"), sign_up("cy"))
+    bos_team = found_team(bo)
+    tablet = tablet_with("ann", create_key(ann, team))
+    (beds, deleted) = (flat_beds(ann, team), contoured(ann, team, three_beds))
+    expect ann.delete(deleted).status() == 204
+    expect ann.delete(add_member(ann, team, cy)).status() == 204
+
+    for route in routes {
+      expect ann.get("{beds}/{route}").status() == 200
+      no_such = bo.get("{bos_team}/datasets/{"0".repeat(32)}/{route}")
+      for refused in [
+        bo.get("{beds}/{route}"),
+        bo.get("{beds}/{route}?interval=x"),
+        bo.get("{beds.replace(team, bos_team)}/{route}"),
+        cy.get("{beds}/{route}"),
+        ann.get("{deleted}/{route}"),
+      ] {
+        expect refused.status() == 404 and refused.body == no_such.body
+      }
+
+      for client in [anonymous(), tablet] { expect client.get("{beds}/{route}").status() == 401 }
+    }
+  })
+}
+
+// Returns the path of a dataset that stays queued, since its job waits for a slow disk.
+fn queued(ann: TestClient, team: Str) -> Text {
+  set_disk_fault(:slow(2s))
+  path_of(team, upload(ann, team, three_beds))
+}
+
+test "an unfinished dataset can't be drawn" {
+  with_team((ann, team) => {
+    waiting = queued(ann, team)
+    for route in routes {
+      refused = ann.get("{waiting}/{route}")
+      expect refused.status() == 409 and refused.text_at("error") == "not_finished"
+    }
+
+    expect ann.get(waiting).text_at("status") == "queued"
+  })
+}
