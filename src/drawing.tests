@@ -7,6 +7,7 @@ import ./clients {
 }
 import ./main
 import ./plane { Spot }
+import ./seen { Picture, white }
 
 with scenarios
 
@@ -113,7 +114,68 @@ test "levels that every node reaches have no lines, and a grid that misses all h
   })
 }
 
-const routes: [Str] = ["contours"]
+fn picture_of(member: TestClient, dataset: Str, query: Str = "") -> Picture {
+  reply = member.get("{dataset}/net.svg{query}")
+  expect reply.status() == 200 and reply.header("content-type").starts_with("image/svg+xml")
+  Picture(reply.body)
+}
+
+test "a picture has the same lines, with north up, east right and level 3 dashed" {
+  with_team((ann, team) => {
+    joints = two_joint_sets(ann, team)
+    for query in ["", "?interval=3"] {
+      levels = lines_of(ann, joints, query).levels
+      net = picture_of(ann, joints, query).nets[0]
+      expect net.strokes.map(stroke => stroke.lines) == levels.map(level => level.lines)
+      expect net.strokes.map(stroke => stroke.is_dashed) == levels.map(level => level.sigmas == 3)
+      expect net.texts[0].words == "N" and net.texts[0].at.0 == 0.0 and net.texts[0].at.1 > 1.0
+    }
+
+    expect ann.get("{joints}/net.svg?interval=2").text_at("message").ends_with("allowed is 3")
+  })
+}
+
+test "each node has the shade that the key gives for its count" {
+  with_team((ann, team) => {
+    joints = two_joint_sets(ann, team)
+    shown = picture_of(ann, joints)
+    expect shown.key.size == 12 and shown.key[0] == ("under 3", white)
+    expect shown.key[1].0 == "3 to 10" and shown.key[11].0 == "100 or more"
+    for row in ann.get("{joints}/grid.csv").body.lines()[1..] {
+      cells = row.split(',').map(cell => cell.to_float() else panic("it's a number"))
+      band = [3, 10, 20, 30, 40, 50, 60, 70, 80, 90, 100].count(level => cells[6] >= F64(level))
+
+      // This moves the rim's nodes just inside it.
+      expect shown.nets[0].gray_at((cells[2] * 0.9999, cells[3] * 0.9999)) == shown.key[band].1
+    }
+
+    key = picture_of(ann, joints, "?interval=3").key
+    expect key.size == 35
+    for i in 1..key.size { expect key[i].1 < key[i - 1].1 }
+  })
+}
+
+test "shading goes out to the rim, and may cover all of the net or none" {
+  with_team((ann, team) => {
+    upright = picture_of(ann, upright_joints(ann, team))
+    for spot in [(0.99, 0.0), (-0.99, 0.0), (0.86, 0.5), (-0.86, -0.5)] {
+      expect upright.nets[0].gray_at(spot) < white
+    }
+
+    for spot in [(0.0, 0.0), (0.0, 0.99)] { expect upright.nets[0].gray_at(spot) == white }
+
+    one = picture_of(ann, fold_axes(ann, team, 1))
+    missed = picture_of(ann, fold_axes(ann, team, 100))
+    expect one.key[3].0 == "3 or more" and one.nets[0].strokes.is_empty()
+    for spot in [(0.0, 0.0), (0.7, 0.7), (-0.7, 0.7), (0.0, -0.99)] {
+      expect one.nets[0].gray_at(spot) == one.key[3].1 and missed.nets[0].gray_at(spot) == white
+    }
+
+    expect one.nets[0].gray_at((0.72, 0.72)) == white
+  })
+}
+
+const routes: [Str] = ["contours", "net.svg"]
 
 test "drawing queues no job and changes no result, and is the same after a restart" {
   with_team((ann, team) => {

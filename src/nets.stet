@@ -6,14 +6,17 @@ import ./access
 import ./contours { Contours }
 import ./interval
 import ./outline { Line }
+import ./picture { Net }
 import ./state { State, database }
 
 pub fn add_routes(edit router: http.Router<Text>) {
   router.read("GET /teams/:team/datasets/:id/contours", show_lines)
+  router.read("GET /teams/:team/datasets/:id/net.svg", show_picture)
 }
 
 // Options are kept as they were written, and judged once the caller and the datasets have been.
 pub data LineOptions is http.Query { interval: Text = "" }
+pub data Options is http.Query { interval: Text = "" }
 
 data LevelLines is Json { sigmas: Int, count: F64, lines: List<Line> }
 data NetLines is Json { interval: Int, levels: List<LevelLines> }
@@ -48,4 +51,30 @@ fn lines_reply(found: Contours, options: LineOptions) -> Response {
   })
 
   http.json_of(200, NetLines { interval: chosen, levels })
+}
+
+fn show_picture(
+  caller: SignedIn<Text>,
+  request: Request,
+  team: Str,
+  id: Str,
+  options: Options,
+) -> Response {
+  database.read(request, state => picture_for(state, caller, team, id, options))
+}
+
+pub fn picture_for(
+  state: State,
+  caller: SignedIn<Text>,
+  team: Str,
+  id: Str,
+  options: Options,
+) -> Response {
+  (dataset, found) = access.viewer_for(state, caller, team).contoured(state, id)
+  picture_reply(Net { dataset, found }, options)
+}
+
+fn picture_reply(net: Net, options: Options) -> Response {
+  chosen = interval.choose(options.interval, net.found.levels.size)
+  http.bytes(200, "image/svg+xml", picture.draw(net, chosen).into_bytes())
 }
