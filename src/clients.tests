@@ -32,9 +32,11 @@ pub fn upload(
   file: Str,
   spacing: Str = "30",
   kind: Str = "bedding",
+  name: Str? = none,
 ) -> Reply {
+  usual_name = "{member.name}'s outcrop"
   form = multipart.encode([
-    :field("name", "{member.name}'s outcrop"),
+    :field("name", name else usual_name),
     :field("kind", kind),
     :field("spacing", spacing),
     :file("file", "outcrop.csv", "text/csv", file),

@@ -175,6 +175,54 @@ test "shading goes out to the rim, and may cover all of the net or none" {
   })
 }
 
+test "a caption says what's drawn, and warns of a coarse grid or no contours" {
+  with_team((ann, team) => {
+    expect picture_of(ann, flat_beds(ann, team)).nets[0].caption() == [
+      "ann&#39;s outcrop",
+      "9 bedding readings, spacing 90°",
+      "Interval 1 σ, peak 6.0 σ",
+      "Equal area, lower hemisphere",
+      "Coarse grid",
+    ]
+    expect picture_of(ann, two_joint_sets(ann, team)).nets[0].caption()[1..] == [
+      "315 joint readings, spacing 5°",
+      "Interval 10 σ, peak 102.9 σ",
+      "Equal area, lower hemisphere",
+    ]
+
+    one = picture_of(ann, fold_axes(ann, team, 1)).nets[0].caption()
+    expect one[1] == "1 fold axis reading, spacing 90°" and not one.has("No contours")
+    expect picture_of(ann, fold_axes(ann, team, 100)).nets[0].caption()[4..]
+      == ["Coarse grid", "No contours"]
+  })
+}
+
+const script_name = `<script>A & "B"</script>`
+const escaped_script_name = "&lt;script&gt;A &amp; &quot;B&quot;&lt;/script&gt;"
+
+fn flat_beds_named(ann: TestClient, team: Str, name: Str) -> Text {
+  path_of(team, upload(ann, team, file_of([(9, "0,0")]), "90", name: name))
+}
+
+test "datasets that share a result each have their own name, as text" {
+  with_team((ann, team) => {
+    expected = lines_of(ann, flat_beds(ann, team))
+    since = checkpoint()
+    for (name, shown) in [
+      (script_name, escaped_script_name),
+      ("W".repeat(200), "{"W".repeat(29)}…"),
+      ("a\u{1}\u{ffff}b", "a\u{fffd}\u{fffd}b"),
+    ] {
+      twin = flat_beds_named(ann, team, name)
+      expect lines_of(ann, twin) == expected
+      expect picture_of(ann, twin).nets[0].caption()[0] == shown
+    }
+
+    wait(1m)
+    expect not since.log_lines().any(line => line.contains("contoured"))
+  })
+}
+
 const routes: [Str] = ["contours", "net.svg"]
 
 test "drawing queues no job and changes no result, and is the same after a restart" {

@@ -1,5 +1,6 @@
 // Draws contoured nets as a standalone SVG picture.
 import markup
+import ./caption
 import ./contours { Contours }
 import ./dataset { Dataset }
 import ./interval { Interval, levels_drawn, uniform_level }
@@ -10,9 +11,14 @@ pub data Net { dataset: Dataset, found: Contours }
 
 // Each net has a panel, and the key is to the right of them. Sizes are in pixels.
 const panel_width = 480
-const height = 590
+const height = 610
 const radius = 200
 const center_y = 250
+
+const caption_top = 468
+const caption_width = 450
+const caption_line_height = 19
+const name_size = 15
 
 const key_rows = 21
 const key_row_height = 20
@@ -70,6 +76,7 @@ fn Panel.draw(self, net: Net, interval: Interval, band_count: Int) -> Html {
     {lines}
     </g>
     {@frame()}
+    {@caption(net, interval)}
     </g>
     """
 }
@@ -105,6 +112,28 @@ fn Panel.frame(self) -> Html {
     <line x1="{x}" y1="{y - 6}" x2="{x}" y2="{y + 6}"/>
     </g>
     <text x="{x}" y="{top - 16}" text-anchor="middle" font-size="16">N</text>
+    """
+}
+
+// Some characters are far wider or taller than they can be guessed to be, so the name has a
+// viewport of its own, which clips it.
+fn Panel.caption(self, net: Net, interval: Interval) -> Html {
+  name = caption.fitted(net.dataset.name, 100 * caption_width / name_size)
+  (left, name_height) = (@center_x - caption_width / 2, 2 * name_size)
+  var details = List<Html>()
+  for i, line in caption.details(net.dataset, net.found, interval) {
+    y = caption_top + name_height + 14 + i * caption_line_height
+    details.push("<text x=\"{@center_x}\" y=\"{y}\">{line}</text>")
+  }
+
+  """
+    <g text-anchor="middle">
+    <svg x="{left}" y="{caption_top}" width="{caption_width}" height="{name_height}"
+      viewBox="{left} {caption_top} {caption_width} {name_height}" overflow="hidden">
+    <text x="{@center_x}" y="{caption_top + 21}" font-size="{name_size}">{name}</text>
+    </svg>
+    {details}
+    </g>
     """
 }
 

@@ -28,6 +28,9 @@ pub fn Net.gray_at(self, spot: Spot) -> Int {
   top?.gray else white
 }
 
+// Its lines are as they're written in the file, with any escapes. The first text is the north mark.
+pub fn Net.caption(self) -> List<Text> { @texts[1..].map(label => label.words) }
+
 data Element { attributes: Text, text: Text }
 
 fn elements(svg: Str, tag: Str) -> List<Element> {
