@@ -197,6 +197,22 @@ test "a caption says what's drawn, and warns of a coarse grid or no contours" {
   })
 }
 
+test "each reading has one dot, where its axis plots" {
+  with_team((ann, team) => {
+    axis = fold_axes(ann, team, 1)
+    expect picture_of(ann, axis, "?dots=1").nets[0].dots == [(0.461749, 0.461749)]
+    expect picture_of(ann, upright_joints(ann, team), "?dots=1").nets[0].dots
+      == List.filled(9, (-1.0, 0.0))
+    dots = picture_of(ann, two_joint_sets(ann, team), "?dots=1").nets[0].dots
+    expect dots.size == 315 and dots.count(dot => dot == main_set) == 300
+
+    for query in ["", "?dots="] { expect picture_of(ann, axis, query).nets[0].dots.is_empty() }
+    for bad in ["yes", "0", "01", "true"] {
+      expect ann.get("{axis}/net.svg?dots={bad}").status() == 400
+    }
+  })
+}
+
 const script_name = `<script>A & "B"</script>`
 const escaped_script_name = "&lt;script&gt;A &amp; &quot;B&quot;&lt;/script&gt;"
 

@@ -195,7 +195,8 @@ fn set_up_team(name: Str) -> Customer {
   team = found_team(lead)
   _ = add_member(lead, team, member)
   spare_seat = add_member(lead, team, spare, "lead")
-  _ = contoured(lead, team, three_beds, "90")
+  dataset = contoured(lead, team, three_beds, "90")
+  _ = lead.get("{dataset}/net.svg?dots=1")
   tablet = tablet_with(name, create_key(lead, team))
   await_done(lead, path_of(team, end_day(tablet)))
   Customer {

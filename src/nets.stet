@@ -1,4 +1,5 @@
 // The routes that draw a finished result as a contoured net.
+import error
 import json { Json }
 import server/http { Request, Response, SignedIn }
 import server/verbs { Verbs }
@@ -16,7 +17,12 @@ pub fn add_routes(edit router: http.Router<Text>) {
 
 // Options are kept as they were written, and judged once the caller and the datasets have been.
 pub data LineOptions is http.Query { interval: Text = "" }
-pub data Options is http.Query { interval: Text = "" }
+pub data Options is http.Query { interval: Text = "", dots: Text = "" }
+
+fn Options.has_dots(self) -> Bool {
+  error.check(@dots == "" or @dots == "1", "dots must be 1, or empty")
+  @dots == "1"
+}
 
 data LevelLines is Json { sigmas: Int, count: F64, lines: List<Line> }
 data NetLines is Json { interval: Int, levels: List<LevelLines> }
@@ -70,8 +76,10 @@ pub fn picture_for(
   id: Str,
   options: Options,
 ) -> Response {
-  (dataset, found) = access.viewer_for(state, caller, team).contoured(state, id)
-  picture_reply(Net { dataset, found }, options)
+  viewer = access.viewer_for(state, caller, team)
+  (dataset, found) = viewer.contoured(state, id)
+  dotted = if options.has_dots() { viewer.readings(state, id) } else { [] }
+  picture_reply(Net { dataset, found, dotted }, options)
 }
 
 fn picture_reply(net: Net, options: Options) -> Response {

@@ -4,10 +4,11 @@ import ./caption
 import ./contours { Contours }
 import ./dataset { Dataset }
 import ./interval { Interval, levels_drawn, uniform_level }
-import ./orientation { Point }
+import ./orientation { Point, Reading, to_point }
 import ./outline { Line, Loop }
 
-pub data Net { dataset: Dataset, found: Contours }
+// `dotted` has the readings that get a dot.
+pub data Net { dataset: Dataset, found: Contours, dotted: List<Reading> }
 
 // Each net has a panel, and the key is to the right of them. Sizes are in pixels.
 const panel_width = 480
@@ -76,6 +77,7 @@ fn Panel.draw(self, net: Net, interval: Interval, band_count: Int) -> Html {
     {lines}
     </g>
     {@frame()}
+    {@dots(net)}
     {@caption(net, interval)}
     </g>
     """
@@ -112,6 +114,22 @@ fn Panel.frame(self) -> Html {
     <line x1="{x}" y1="{y - 6}" x2="{x}" y2="{y + 6}"/>
     </g>
     <text x="{x}" y="{top - 16}" text-anchor="middle" font-size="16">N</text>
+    """
+}
+
+// A dot is black with a white edge, so it shows on any shade. They're smaller when there are many.
+fn Panel.dots(self, net: Net) -> Html {
+  if net.dotted.is_empty() { return "" }
+  size = (60.0 / F64(net.dotted.size).sqrt()).clamp(0.6, 2.6)
+  dot_radius = size.to_fixed(1)
+  var dots: Html = ""
+  for reading in net.dotted {
+    (x, y) = @place(to_point(reading.axis(net.dataset.kind).on_net()))
+    dots.add("<circle cx=\"{x}\" cy=\"{y}\" r=\"{dot_radius}\"/>")
+  }
+
+  """
+    <g fill="#000000" stroke="#ffffff" stroke-width="{(size / 3.0).to_fixed(1)}">{dots}</g>
     """
 }
 

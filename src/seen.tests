@@ -7,7 +7,14 @@ pub const white = 255
 // `key` has the label and the gray of each of its rows.
 pub data Picture { nets: List<Net>, key: List<(Text, Int)> }
 
-pub data Net { rim: Rim, fills: List<Fill>, strokes: List<Stroke>, texts: List<Label> }
+pub data Net {
+  rim: Rim,
+  fills: List<Fill>,
+  strokes: List<Stroke>,
+  dots: List<Spot>,
+  texts: List<Label>,
+}
+
 pub data Rim { x: F64, y: F64, radius: F64 }
 pub data Fill { gray: Int, polygons: List<List<Spot>> }
 pub data Stroke { is_dashed: Bool, lines: List<List<Spot>> }
@@ -63,6 +70,7 @@ fn read_net(svg: Str) -> Net {
       is_dashed: path.get("stroke-dasharray") is not none,
       lines: rim.lines_of(path),
     }),
+    dots: elements(svg, "circle")[1..].map(dot => rim.spot(dot.number("cx"), dot.number("cy"))),
     texts: elements(svg, "text")
       .map(text => Label { at: rim.spot(text.number("x"), text.number("y")), words: text.text }),
   }
