@@ -51,6 +51,8 @@ pub fn upload(
 // Returns the path of the dataset that a submission made.
 pub fn path_of(team: Str, submitted: Reply) -> Text { "{team}/datasets/{submitted.text_at("id")}" }
 
+pub fn id_of(path: Str) -> Text { path.cut_last('/').1 else panic("it ends in an id") }
+
 pub fn await_done(member: TestClient, dataset: Str) {
   expect becomes_true(15m, () => member.get(dataset).text_at("status") == "done")
 }

@@ -2,7 +2,7 @@
 import json { Json }
 import server/scenarios { TestClient, anonymous, checkpoint, kill, set_disk_fault, start, wait }
 import ./clients {
-  add_member, await_done, contoured, create_key, found_team, path_of, sign_up, tablet_with,
+  add_member, await_done, contoured, create_key, found_team, id_of, path_of, sign_up, tablet_with,
   three_beds, upload,
 }
 import ./main
@@ -213,6 +213,45 @@ test "each reading has one dot, where its axis plots" {
   })
 }
 
+test "nets side by side share an interval and a key, and each has its own sigma and caption" {
+  with_team((ann, team) => {
+    (beds, joints) = (flat_beds(ann, team), two_joint_sets(ann, team))
+    both = picture_of(ann, beds, "?beside={id_of(joints)}&dots=1")
+    [left, right] = both.nets else panic("there are two")
+    expect left.rim.x + left.rim.radius < right.rim.x - right.rim.radius
+    expect both.key == picture_of(ann, joints).key
+
+    expect left.strokes.map(stroke => stroke.lines) == [lines_of(ann, beds).levels[2].lines]
+    expect right.strokes == picture_of(ann, joints).nets[0].strokes
+    expect both.key[1] == ("3 to 10", left.gray_at((0.1, 0.1)))
+    expect right.fills[0].gray == both.key[1].1
+    expect left.dots == List.filled(9, (0.0, 0.0)) and right.dots.size == 315
+
+    expect left.caption()[2] == "Interval 10 σ, peak 6.0 σ" and left.caption().has("Coarse grid")
+    expect right.caption() == picture_of(ann, joints).nets[0].caption()
+
+    // The higher peak decides, whichever side it's on.
+    expect picture_of(ann, joints, "?beside={id_of(beds)}").key == both.key
+    for (first, second) in [(beds, joints), (joints, beds)] {
+      refused = ann.get("{first}/net.svg?beside={id_of(second)}&interval=2")
+      expect refused.status() == 400 and refused.text_at("message").ends_with("allowed is 3")
+    }
+
+    expect ann.get("{beds}/compare/{id_of(joints)}").status() == 409
+    expect picture_of(ann, beds, "?beside=") == picture_of(ann, beds)
+  })
+}
+
+test "the higher peak is the one in sigmas, and not in counts" {
+  with_team((ann, team) => {
+    // The first has 12 at the center, which is 4.4 sigmas. The second has 9, which is 6.
+    many = contoured(ann, team, file_of([(12, "0,0"), (88, "45,55")]), "90")
+    both = picture_of(ann, many, "?beside={id_of(flat_beds(ann, team))}")
+    expect both.nets.map(net => net.strokes.size) == [4, 6] and both.key.size == 7
+    expect both.nets[0].fills[3].gray == both.nets[1].fills[3].gray
+  })
+}
+
 const script_name = `<script>A & "B"</script>`
 const escaped_script_name = "&lt;script&gt;A &amp; &quot;B&quot;&lt;/script&gt;"
 
@@ -231,7 +270,8 @@ test "datasets that share a result each have their own name, as text" {
     ] {
       twin = flat_beds_named(ann, team, name)
       expect lines_of(ann, twin) == expected
-      expect picture_of(ann, twin).nets[0].caption()[0] == shown
+      nets = picture_of(ann, twin, "?beside={id_of(twin)}").nets
+      expect nets.map(net => net.caption()[0]) == [shown, shown]
     }
 
     wait(1m)
@@ -283,6 +323,30 @@ test "only the team sees a net, and only while its dataset exists" {
   })
 }
 
+const routes_with_beside: [Str] = ["net.svg"]
+
+test "only a dataset of the same team can be beside one" {
+  with_team((ann, team) => {
+    bo = sign_up("bo")
+    (anns, bos) = (flat_beds(ann, team), flat_beds(bo, found_team(bo)))
+    (elsewhere, deleted) = (flat_beds(ann, found_team(ann)), flat_beds(ann, team))
+    expect ann.delete(deleted).status() == 204
+
+    for route in routes_with_beside {
+      no_such = bo.get("{bos}/{route}?beside={"0".repeat(32)}")
+      for refused in [
+        bo.get("{bos}/{route}?beside={id_of(anns)}"),
+        bo.get("{bos}/{route}?beside={id_of(anns)}&dots=1&interval=x"),
+        ann.get("{anns}/{route}?beside={id_of(elsewhere)}"),
+        ann.get("{anns}/{route}?beside={id_of(deleted)}"),
+        ann.get("{anns}/{route}?beside={"x".repeat(5_000)}"),
+      ] {
+        expect refused.status() == 404 and refused.body == no_such.body
+      }
+    }
+  })
+}
+
 // Returns the path of a dataset that stays queued, since its job waits for a slow disk.
 fn queued(ann: TestClient, team: Str) -> Text {
   set_disk_fault(:slow(2s))
@@ -291,9 +355,11 @@ fn queued(ann: TestClient, team: Str) -> Text {
 
 test "an unfinished dataset can't be drawn" {
   with_team((ann, team) => {
-    waiting = queued(ann, team)
-    for route in routes {
-      refused = ann.get("{waiting}/{route}")
+    (beds, waiting) = (flat_beds(ann, team), queued(ann, team))
+    alone = routes.map(route => "{waiting}/{route}")
+    beside = routes_with_beside.map(route => "{beds}/{route}?beside={id_of(waiting)}")
+    for path in alone + beside {
+      refused = ann.get(path)
       expect refused.status() == 409 and refused.text_at("error") == "not_finished"
     }
 

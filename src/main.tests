@@ -4,8 +4,8 @@ import server/access_test { Customer }
 import server/request_search
 import server/scenarios { anonymous, kill, start }
 import ./clients {
-  add_member, await_done, contoured, create_key, end_day, tablet_with, found_team, log_in, path_of,
-  sign_up, three_beds, upload,
+  add_member, await_done, contoured, create_key, end_day, tablet_with, found_team, id_of, log_in,
+  path_of, sign_up, three_beds, upload,
 }
 
 fn with_server(scenario: fn()) { scenarios.run(main, scenario) }
@@ -196,7 +196,7 @@ fn set_up_team(name: Str) -> Customer {
   _ = add_member(lead, team, member)
   spare_seat = add_member(lead, team, spare, "lead")
   dataset = contoured(lead, team, three_beds, "90")
-  _ = lead.get("{dataset}/net.svg?dots=1")
+  _ = lead.get("{dataset}/net.svg?dots=1&beside={id_of(dataset)}")
   tablet = tablet_with(name, create_key(lead, team))
   await_done(lead, path_of(team, end_day(tablet)))
   Customer {

@@ -3,9 +3,9 @@ import error
 import json { Json }
 import server/http { Request, Response, SignedIn }
 import server/verbs { Verbs }
-import ./access
+import ./access { Viewer }
 import ./contours { Contours }
-import ./interval
+import ./interval { Interval }
 import ./outline { Line }
 import ./picture { Net }
 import ./state { State, database }
@@ -17,7 +17,7 @@ pub fn add_routes(edit router: http.Router<Text>) {
 
 // Options are kept as they were written, and judged once the caller and the datasets have been.
 pub data LineOptions is http.Query { interval: Text = "" }
-pub data Options is http.Query { interval: Text = "", dots: Text = "" }
+pub data Options is http.Query { interval: Text = "", dots: Text = "", beside: Text = "" }
 
 fn Options.has_dots(self) -> Bool {
   error.check(@dots == "" or @dots == "1", "dots must be 1, or empty")
@@ -77,12 +77,34 @@ pub fn picture_for(
   options: Options,
 ) -> Response {
   viewer = access.viewer_for(state, caller, team)
-  (dataset, found) = viewer.contoured(state, id)
-  dotted = if options.has_dots() { viewer.readings(state, id) } else { [] }
-  picture_reply(Net { dataset, found, dotted }, options)
+  var nets = nets_of(state, viewer, id, options)
+  if options.has_dots() {
+    nets[0].dotted = viewer.readings(state, id)
+    if nets.size > 1 { nets[1].dotted = viewer.readings(state, options.beside) }
+  }
+
+  picture_reply(nets, options)
 }
 
-fn picture_reply(net: Net, options: Options) -> Response {
-  chosen = interval.choose(options.interval, net.found.levels.size)
-  http.bytes(200, "image/svg+xml", picture.draw(net, chosen).into_bytes())
+// Returns the dataset's net, and any that's beside it, without their dots.
+fn nets_of(state: State, viewer: Viewer, id: Str, options: Options) -> List<Net> {
+  left = net_of(state, viewer, id)
+  if options.beside.is_empty() { [left] } else { [left, net_of(state, viewer, options.beside)] }
+}
+
+fn net_of(state: State, viewer: Viewer, id: Str) -> Net {
+  (dataset, found) = viewer.contoured(state, id)
+  Net { dataset, found, dotted: [] }
+}
+
+fn shared_interval(nets: [Net], options: Options) -> Interval {
+  claim if succeeds {
+    every net in nets { net.found.levels.size / result <= 40 }
+  }
+
+  interval.choose(options.interval, picture.highest(nets).levels.size)
+}
+
+fn picture_reply(nets: [Net], options: Options) -> Response {
+  http.bytes(200, "image/svg+xml", picture.draw(nets, shared_interval(nets, options)).into_bytes())
 }

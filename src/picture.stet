@@ -42,15 +42,30 @@ fn Panel.pair(self, point: Point) -> Text {
   "{x} {y}"
 }
 
-pub fn draw(net: Net, interval: Interval) -> Text {
-  bands = levels_drawn(net.found, interval).map(level => level.sigmas)
-  width = panel_width + (bands.size + 1).ceil_div(key_rows) * key_column_width
+// Returns the result that has the most levels, which include those of the others.
+pub fn highest(nets: [Net]) -> read Contours {
+  claim every net in nets { net.found.levels.size <= result.levels.size }
+
+  (nets.max_by(net => net.found.levels.size) else panic("a picture has a net")).found
+}
+
+// Draws them from left to right. They share one key, so equal sigmas have equal shades.
+pub fn draw(nets: [Net], interval: Interval) -> Text {
+  bands = levels_drawn(highest(nets), interval).map(level => level.sigmas)
+  var panels = List<Html>()
+  for i, net in nets {
+    panel = Panel { center_x: i * panel_width + panel_width / 2 }
+    panels.push(panel.draw(net, interval, bands.size))
+  }
+
+  key_left = nets.size * panel_width
+  width = key_left + (bands.size + 1).ceil_div(key_rows) * key_column_width
   whole: Html = """
     <svg xmlns="http://www.w3.org/2000/svg" width="{width}" height="{height}"
       viewBox="0 0 {width} {height}" font-family="sans-serif" font-size="13">
     <rect width="{width}" height="{height}" fill="#ffffff"/>
-    {Panel { center_x: panel_width / 2 }.draw(net, interval, bands.size)}
-    {key(panel_width, bands, interval)}
+    {panels}
+    {key(key_left, bands, interval)}
     </svg>
     """
   whole.xml()
