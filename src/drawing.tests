@@ -279,7 +279,68 @@ test "datasets that share a result each have their own name, as text" {
   })
 }
 
-const routes: [Str] = ["contours", "net.svg"]
+// Returns each value that follows `opening` in a page, up to its closing quote.
+fn values_after(page: Str, opening: Str) -> List<Text> {
+  page.split_text(opening).list()[1..].map(rest => rest.cut('"').0.replace("&amp;", "&"))
+}
+
+fn offered(page: Str) -> List<Text> {
+  values_after(page, `<option value="`).filter(id => not id.is_empty())
+}
+
+test "the page shows and links the picture that its options ask for, and its form keeps them" {
+  with_team((ann, team) => {
+    (beds, joints) = (flat_beds(ann, team), two_joint_sets(ann, team))
+    for query in ["", "?interval=&beside=", "?interval=5&dots=1&beside={id_of(joints)}"] {
+      page = ann.get("{beds}/view{query}").body
+      [address] = values_after(page, `<img src="`) else panic("it has one picture")
+      expect ann.get(address).body == ann.get("{beds}/net.svg{query}").body
+      expect page.contains("<a href=\"{address.replace("&", "&amp;")}\" download=")
+      expect values_after(page, `<form method="get" action="`) == ["{beds}/view"]
+      expect offered(page) == [id_of(joints), id_of(beds)]
+      for kept in [`value="5"`, " checked", "value=\"{id_of(joints)}\" selected"] {
+        expect page.contains(kept) == query.contains("dots")
+      }
+    }
+
+    expect ann.get("{beds}/view?dots=yes").status() == 400
+  })
+}
+
+test "a refused interval shows the form again, with the reason" {
+  with_team((ann, team) => {
+    (beds, joints) = (flat_beds(ann, team), two_joint_sets(ann, team))
+    for (path, reason) in [
+      ("{joints}/view?interval=2", "allowed is 3."),
+      ("{beds}/view?interval=2&beside={id_of(joints)}", "allowed is 3."),
+      ("{beds}/view?interval=%22%3E%3Cscript%3E", "from 1 to 100,000."),
+    ] {
+      refused = ann.get(path)
+      expect refused.status() == 400 and refused.header("content-type").starts_with("text/html")
+      expect refused.body.contains(reason) and offered(refused.body).size == 2
+      expect not refused.body.contains("<img") and not refused.body.contains("<script")
+    }
+  })
+}
+
+test "a name is text on the page" {
+  with_team((ann, team) => {
+    _ = flat_beds(ann, team)
+    page = ann.get("{flat_beds_named(ann, team, script_name)}/view").body
+    expect page.contains("<h1>{escaped_script_name}</h1>") and not page.contains("<script")
+  })
+}
+
+test "the form offers the latest 50, and an older one only if it's already beside" {
+  with_team((ann, team) => {
+    oldest = flat_beds(ann, team)
+    latest = List.filled_by(50, i => id_of(flat_beds_named(ann, team, "Bed {i}"))).reversed()
+    expect offered(ann.get("{oldest}/view").body) == latest
+    expect offered(ann.get("{oldest}/view?beside={id_of(oldest)}").body) == latest + [id_of(oldest)]
+  })
+}
+
+const routes: [Str] = ["contours", "net.svg", "view"]
 
 test "drawing queues no job and changes no result, and is the same after a restart" {
   with_team((ann, team) => {
@@ -323,7 +384,7 @@ test "only the team sees a net, and only while its dataset exists" {
   })
 }
 
-const routes_with_beside: [Str] = ["net.svg"]
+const routes_with_beside: [Str] = ["net.svg", "view"]
 
 test "only a dataset of the same team can be beside one" {
   with_team((ann, team) => {
@@ -363,6 +424,9 @@ test "an unfinished dataset can't be drawn" {
       expect refused.status() == 409 and refused.text_at("error") == "not_finished"
     }
 
+    expect offered(ann.get("{beds}/view").body) == [id_of(beds)]
+    listed = ann.get("{team}/upload").body
+    expect listed.contains("{beds}/view") and not listed.contains("{waiting}/view")
     expect ann.get(waiting).text_at("status") == "queued"
   })
 }

@@ -196,7 +196,10 @@ fn set_up_team(name: Str) -> Customer {
   _ = add_member(lead, team, member)
   spare_seat = add_member(lead, team, spare, "lead")
   dataset = contoured(lead, team, three_beds, "90")
-  _ = lead.get("{dataset}/net.svg?dots=1&beside={id_of(dataset)}")
+  for route in ["net.svg", "view"] {
+    _ = lead.get("{dataset}/{route}?dots=1&beside={id_of(dataset)}")
+  }
+
   tablet = tablet_with(name, create_key(lead, team))
   await_done(lead, path_of(team, end_day(tablet)))
   Customer {

@@ -19,7 +19,7 @@ pub fn add_routes(edit router: http.Router<Text>) {
 pub data LineOptions is http.Query { interval: Text = "" }
 pub data Options is http.Query { interval: Text = "", dots: Text = "", beside: Text = "" }
 
-fn Options.has_dots(self) -> Bool {
+pub fn Options.has_dots(self) -> Bool {
   error.check(@dots == "" or @dots == "1", "dots must be 1, or empty")
   @dots == "1"
 }
@@ -87,7 +87,7 @@ pub fn picture_for(
 }
 
 // Returns the dataset's net, and any that's beside it, without their dots.
-fn nets_of(state: State, viewer: Viewer, id: Str, options: Options) -> List<Net> {
+pub fn nets_of(state: State, viewer: Viewer, id: Str, options: Options) -> List<Net> {
   left = net_of(state, viewer, id)
   if options.beside.is_empty() { [left] } else { [left, net_of(state, viewer, options.beside)] }
 }
@@ -97,7 +97,7 @@ fn net_of(state: State, viewer: Viewer, id: Str) -> Net {
   Net { dataset, found, dotted: [] }
 }
 
-fn shared_interval(nets: [Net], options: Options) -> Interval {
+pub fn shared_interval(nets: [Net], options: Options) -> Interval {
   claim if succeeds {
     every net in nets { net.found.levels.size / result <= 40 }
   }

@@ -1,17 +1,20 @@
-// Plain pages for a browser: signing in, and each team's upload form and latest datasets.
+// Plain pages for a browser: signing in, each team's upload form and latest datasets, and a net.
 import markup
 import server/http { IfSignedIn, Request, Response, SignedIn }
 import server/page
 import server/verbs { Verbs }
 import ./access
 import ./datasets { DatasetView }
-import ./state { database }
+import ./nets { Options }
+import ./picture { Net }
+import ./state { State, database }
 
 const datasets_shown = 50
 
 pub fn add_routes(edit router: http.Router<Text>) {
   router.read("GET /", home)
   router.read("GET /teams/:team/upload", upload_page)
+  router.read("GET /teams/:team/datasets/:id/view", view_page)
 }
 
 // A browser that has posted a form is sent on to a page, where a program gets JSON.
@@ -19,8 +22,8 @@ pub fn is_wanted_by(request: Request) -> Bool {
   request.accepts(["application/json", "text/html"]) == "text/html"
 }
 
-fn respond(title: Str, body: Html) -> Response {
-  page.html(200, """
+fn respond(title: Str, body: Html, status: u16 = 200) -> Response {
+  page.html(status, """
     <!doctype html>
     <html lang="en">
     <meta charset="utf-8">
@@ -29,6 +32,7 @@ fn respond(title: Str, body: Html) -> Response {
     <style>
       body \{ font: 16px/1.5 system-ui, sans-serif; max-width: 50rem; margin: 2rem auto }
       label \{ display: block; margin: 0.5rem 0 }
+      img \{ max-width: 100% }
       th, td \{ text-align: left; padding: 0.2rem 1rem 0.2rem 0 }
     </style>
     <h1>{title}</h1>
@@ -84,9 +88,10 @@ fn upload_page(caller: SignedIn<Text>, request: Request, team: Str) -> Response 
 }
 
 fn row(team_id: Str, dataset: DatasetView) -> Html {
-  var downloads: Html = ""
+  var links: Html = ""
   if dataset.status is :done {
-    downloads = """
+    links = """
+      <a href="/teams/{team_id}/datasets/{dataset.id}/view">Net</a>
       <a href="/teams/{team_id}/datasets/{dataset.id}/grid.csv">Grid</a>
       <a href="/teams/{team_id}/datasets/{dataset.id}/levels.csv">Levels</a>
       """
@@ -95,7 +100,83 @@ fn row(team_id: Str, dataset: DatasetView) -> Html {
   """
     <tr>
       <td>{dataset.name}</td><td>{dataset.kind.name}</td><td>{dataset.reading_count}</td>
-      <td>{dataset.spacing}°</td><td>{dataset.status.name}</td><td>{downloads}</td>
+      <td>{dataset.spacing}°</td><td>{dataset.status.name}</td><td>{links}</td>
     </tr>
     """
+}
+
+fn view_page(
+  caller: SignedIn<Text>,
+  request: Request,
+  team: Str,
+  id: Str,
+  options: Options,
+) -> Response {
+  database.read(request, state => view_for(state, caller, team, id, options))
+}
+
+pub fn view_for(
+  state: State,
+  caller: SignedIn<Text>,
+  team: Str,
+  id: Str,
+  options: Options,
+) -> Response {
+  viewer = access.viewer_for(state, caller, team)
+  shown = nets.nets_of(state, viewer, id, options)
+  view_reply(team, id, shown, datasets.newest(state, viewer, "", datasets_shown).items, options)
+}
+
+fn view_reply(
+  team: Str,
+  id: Str,
+  shown: [Net],
+  latest: [DatasetView],
+  options: Options,
+) -> Response {
+  title = shown.map(net => net.dataset.name).join(" beside ")
+  form: Html = """
+    <form method="get" action="/teams/{team}/datasets/{id}/view">
+      <label>Interval in sigmas <input name="interval" type="number" min="1" max="100000"
+        placeholder="auto" value="{options.interval}"></label>
+      <label><input name="dots" type="checkbox" value="1" checked={options.has_dots()}>
+        A dot for each reading</label>
+      <label>Beside <select name="beside">{beside_choices(shown, latest, options.beside)}</select></label>
+      <button>Draw</button>
+    </form>
+    <p><a href="/teams/{team}/upload">The team's datasets</a></p>
+    """
+
+  _ = nets.shared_interval(shown, options) catch refusal {
+    return respond(title, "<p role='alert'>Not drawn: {refusal.public_message()}.</p>{form}", 400)
+  }
+
+  Options { interval, dots, beside } = options
+  address: Url =
+    "/teams/{team}/datasets/{id}/net.svg?interval={interval}&dots={dots}&beside={beside}"
+  respond(title, """
+    <img src="{address}" alt="The contoured net of {title}">
+    <p><a href="{address}" download="{title}.svg">Download the picture</a></p>
+    {form}
+    """)
+}
+
+fn beside_choices(shown: [Net], latest: [DatasetView], beside: Str) -> List<Html> {
+  var choices: List<Html> = ["<option value=''>Nothing</option>"]
+  for dataset in latest {
+    if dataset.status is not :done { continue }
+    DatasetView { id, name, spacing, .. } = dataset
+    choices.push(choice(id, name, spacing, id == beside))
+  }
+
+  // An older one stays chosen, or changing another option would drop it.
+  if shown.get(1) is some(net) and not latest.any(dataset => dataset.id == beside) {
+    choices.push(choice(beside, net.dataset.name, net.dataset.spacing, true))
+  }
+
+  choices
+}
+
+fn choice(id: Str, name: Str, spacing: Int, is_chosen: Bool) -> Html {
+  "<option value=\"{id}\" selected={is_chosen}>{name}, spacing {spacing}°</option>"
 }
