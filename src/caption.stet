@@ -44,7 +44,8 @@ pub fn fitted(name: Str, room: Int) -> Text {
 fn width_of(text: Str) -> Int {
   text.char_list().sum(c => match c {
     'm' | 'w' | 'M' | 'W' => 100
-    'a'..='z' | '0'..='9' | ' ' | '.' | ',' | '-' => 65
+    'f' | 'i' | 'j' | 'l' | 'r' | 't' | ' ' | '.' | ',' | '-' => 45
+    'a'..='z' | '0'..='9' => 65
     'A'..='Z' => 80
     else => if unicode.char_width(c) == 2 { 130 } else { 100 }
   })

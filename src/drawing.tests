@@ -265,7 +265,7 @@ test "datasets that share a result each have their own name, as text" {
     since = checkpoint()
     for (name, shown) in [
       (script_name, escaped_script_name),
-      ("W".repeat(200), "{"W".repeat(29)}…"),
+      ("W".repeat(200), "{"W".repeat(27)}…"),
       ("a\u{1}\u{ffff}b", "a\u{fffd}\u{fffd}b"),
     ] {
       twin = flat_beds_named(ann, team, name)

@@ -17,9 +17,9 @@ const radius = 200
 const center_y = 250
 
 const caption_top = 468
-const caption_width = 450
+const caption_width = 2 * radius
 const caption_line_height = 19
-const name_size = 15
+const name_size = 14
 
 const key_rows = 21
 const key_row_height = 20
