@@ -13,6 +13,7 @@ import subprocess
 import time
 import urllib.error
 import urllib.request
+from xml.etree import ElementTree
 
 MAX_READINGS = 100_000
 WORKERS = 4
@@ -20,6 +21,7 @@ BUSY_TEAMS = 2 * WORKERS
 NEARLY_MAX_BODY = 19_900_000
 UNNOTICED_WAIT = 0.03
 FORM_TYPE = "multipart/form-data; boundary=edge"
+SVG = "{http://www.w3.org/2000/svg}"
 
 
 class Client:
@@ -103,6 +105,53 @@ def check_edge(client, team):
     assert {(n["trend"], n["plunge"]): n["count"] for n in nodes if n["count"]} == {(0, 70): 60_000}
 
 
+def id_of(dataset):
+    return dataset.split("/")[-1]
+
+
+def check_names(client, team, key):
+    """A real XML parser has to accept the picture, whatever the name."""
+    flat = [{"dip_direction": 0, "dip": 0}] * 9
+    for name, shown in [
+        ('<script>A & "B"</script>', '<script>A & "B"</script>'),
+        ("W" * 200, "W" * 27 + "\u2026"),
+        ("a\x01\uffffb", "a\ufffd\ufffdb"),
+        ("]]><!--\x00&#1;\ufffe", "]]><!--\ufffd&#1;\ufffd"),
+    ]:
+        day = {"name": name, "kind": "bedding", "spacing": 90, "readings": flat}
+        added = Client().post("/tablet/datasets", day, key)["id"]
+        client.await_done(f"{team}/datasets/{added}")
+        svg = client.send(f"{team}/datasets/{added}/net.svg?beside={added}&dots=1")
+        picture = ElementTree.fromstring(svg)
+        tags = {element.tag.removeprefix(SVG) for element in picture.iter()}
+        assert tags == {"svg", "g", "rect", "path", "circle", "line", "text"}, tags
+
+        # Each name is clipped to a box that's under its own rim.
+        nets = picture.findall(f"{SVG}g[@class='net']")
+        assert len(nets) == 2
+        for net in nets:
+            rim, box = net.find(f".//{SVG}circle"), net.find(f".//{SVG}svg")
+            x, y, radius = (int(rim.get(part)) for part in ["cx", "cy", "r"])
+            assert (int(box.get("x")), int(box.get("width"))) == (x - radius, 2 * radius)
+            assert int(box.get("y")) > y + radius and box.find(f"{SVG}text").text == shown
+
+
+def uniform_fabric(rng):
+    """Dips that are uniform would crowd their poles at the center."""
+    dips = (math.degrees(math.acos(rng.random())) for _ in range(MAX_READINGS))
+    return [(round(rng.uniform(0, 360), 6), round(dip, 6)) for dip in dips]
+
+
+def check_largest_picture(client, left, right):
+    path = f"{left}/net.svg?interval=1&dots=1&beside={id_of(right)}"
+    began = time.monotonic()
+    svg = client.send(path)
+    assert time.monotonic() - began < 5, "the largest picture is too slow"
+    rims = 2
+    assert len(ElementTree.fromstring(svg).findall(f".//{SVG}circle")) == rims + 2 * MAX_READINGS
+    check_others_served("the largest picture", lambda: client.send(path))
+
+
 def holds_up_others(send):
     """Returns whether another caller had to wait for much of the time that a request took."""
     bystander, longest_wait = Client(), 0
@@ -147,8 +196,10 @@ def check_heavy_requests(client, team, key, dataset):
         submit = functools.partial(client.send, f"{team}/datasets", body, FORM_TYPE)
         check_others_served(f"a file of {piece!r}", lambda: check_refused(submit))
 
-    compare = f"compare/{dataset.split('/')[-1]}"
-    for part in ["result", compare, "grid.csv", "levels.csv", "readings.csv"]:
+    compare = f"compare/{id_of(dataset)}"
+    options = f"?interval=814&dots=1&beside={id_of(dataset)}"  # This gives the most levels.
+    nets = [route + options for route in ["contours", "net.svg", "view"]]
+    for part in ["result", compare, "grid.csv", "levels.csv", "readings.csv", *nets]:
         check_others_served(part, lambda: client.send(f"{dataset}/{part}"))
 
 
@@ -166,8 +217,9 @@ def main():
         quiet_team = ann.found_team()
 
         rows = rows_of(scattered)
+        files = [rows, rows_of(uniform_fabric(rng))] + [rows] * (BUSY_TEAMS - 2)
         with concurrent.futures.ThreadPoolExecutor(BUSY_TEAMS) as pool:
-            large = list(pool.map(lambda team: ann.upload(team, rows, 1), teams))
+            large = list(pool.map(lambda team, file: ann.upload(team, file, 1), teams, files))
         server.kill()
         server.wait()
 
@@ -180,7 +232,8 @@ def main():
 
         # This file is close to the largest body, and its flat beds give the most levels.
         flat = ann.upload(teams[0], rows_of([(0, 0)] * MAX_READINGS, note="x" * 194), 1)
-        for dataset in large + [flat]:
+        left, right = large[1], ann.upload(teams[1], rows_of(uniform_fabric(rng)), 1)
+        for dataset in large + [flat, right]:
             ann.await_done(dataset)
 
         result = ann.get(f"{large[0]}/result")
@@ -190,7 +243,7 @@ def main():
         assert [int(row["count"]) for row in grid] == [node["count"] for node in result["nodes"]]
         assert len(ann.send(f"{flat}/levels.csv").splitlines()) == 1 + (MAX_READINGS + 9) // 3
         assert len(ann.send(f"{large[0]}/readings.csv").splitlines()) == 1 + MAX_READINGS
-        both = ann.get(f"{large[0]}/compare/{flat.split('/')[-1]}")
+        both = ann.get(f"{large[0]}/compare/{id_of(flat)}")
         assert both["nodes"][-1]["right"]["count"] == MAX_READINGS
 
         check_edge(ann, quiet_team)
@@ -208,12 +261,17 @@ def main():
         ]:
             check_refused(submit_bad)
 
+        check_names(ann, teams[0], key)
+        lines = ann.send(f"{left}/contours?interval=1")
+
         server.terminate()
         assert server.wait(40) == 0, "the server didn't stop cleanly"
 
         # With one core, every caller shares it.
         server = start(STET_CORES="1")
         check_heavy_requests(ann, teams[0], key, flat)
+        check_largest_picture(ann, left, right)
+        assert ann.send(f"{left}/contours?interval=1") == lines
     finally:
         server.kill()
 
