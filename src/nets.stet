@@ -48,7 +48,11 @@ pub fn lines_for(
   lines_reply(found, options)
 }
 
+// This and `picture_reply` take no State, and their claims keep the proofs in privacy.stet from
+// having to look inside them.
 fn lines_reply(found: Contours, options: LineOptions) -> Response {
+  claim if succeeds { result.status == 200 }
+
   chosen = interval.choose(options.interval, found.levels.size)
   levels = outline.outlines(found, chosen).map(traced => LevelLines {
     sigmas: traced.level.sigmas,
@@ -106,5 +110,7 @@ pub fn shared_interval(nets: [Net], options: Options) -> Interval {
 }
 
 fn picture_reply(nets: [Net], options: Options) -> Response {
+  claim if succeeds { result.status == 200 }
+
   http.bytes(200, "image/svg+xml", picture.draw(nets, shared_interval(nets, options)).into_bytes())
 }

@@ -3,10 +3,12 @@
 import error
 import server/http { Response, SignedIn }
 import server/private_rows { Private }
+import ./access
 import ./contours { Contours }
 import ./dataset { Dataset, Progress }
 import ./datasets
 import ./downloads
+import ./nets { LineOptions, Options }
 import ./orientation { Reading }
 import ./results
 import ./state { Key, State }
@@ -121,5 +123,60 @@ pub fn hidden_from_readings(edit state: State, get: Get, key: Key, row: Row) -> 
     key,
     row,
     now => downloads.readings_for(now, get.caller, get.team, get.id),
+  )
+}
+
+pub fn hidden_from_lines(
+  edit state: State,
+  get: Get,
+  options: LineOptions,
+  key: Key,
+  row: Row,
+) -> ProofOnly<Bool> {
+  claim result
+
+  ignores(
+    edit state,
+    get,
+    key,
+    row,
+    now => nets.lines_for(now, get.caller, get.team, get.id, options),
+  )
+}
+
+pub fn hidden_from_picture(
+  edit state: State,
+  get: Get,
+  options: Options,
+  key: Key,
+  row: Row,
+) -> ProofOnly<Bool> {
+  claim result
+
+  ignores(
+    edit state,
+    get,
+    key,
+    row,
+    now => nets.picture_for(now, get.caller, get.team, get.id, options),
+  )
+}
+
+// This leaves out the page's list of datasets to choose from, since a proof can't follow a walk.
+pub fn hidden_from_view(
+  edit state: State,
+  get: Get,
+  options: Options,
+  key: Key,
+  row: Row,
+) -> ProofOnly<Bool> {
+  claim result
+
+  ignores(
+    edit state,
+    get,
+    key,
+    row,
+    now => nets.nets_of(now, access.viewer_for(now, get.caller, get.team), get.id, options),
   )
 }
