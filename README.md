@@ -18,7 +18,7 @@ gigabytes, so without a code anyone can fill the disk. With one, `POST /teams` g
 under 16 bytes, or is empty, the server won't start. Setting or changing it leaves existing teams as
 they are.
 
-Sign up, found a team, upload a file, and download its grid:
+Sign up, found a team, upload a file, and download its grid and its net:
 
     url=http://127.0.0.1:8080
     id() { cut -d'"' -f4; }
@@ -30,6 +30,7 @@ Sign up, found a team, upload a file, and download its grid:
     sleep 1
     curl -s -b /tmp/jar $dataset
     curl -s -b /tmp/jar $dataset/grid.csv
+    curl -s -b /tmp/jar "$dataset/net.svg?dots=1" > /tmp/net.svg
 
 Once you're in a team, you can also sign in and upload from a browser, at `/`. To set up a tablet,
 make it a key, which is shown only once:
@@ -56,6 +57,9 @@ make it a key, which is shown only once:
 | `GET …/:id/result` | The parameters, the levels and the node counts |
 | `GET …/:id/grid.csv`, `levels.csv`, `readings.csv` | Spreadsheets |
 | `GET …/:id/compare/:other` | Two results of the same spacing, node by node, in counts and in sigmas |
+| `GET …/:id/contours` | The `interval`, and the `lines` of each level that's drawn. It takes `?interval=` |
+| `GET …/:id/net.svg` | A standalone picture of those lines. It also takes `?dots=1` and `?beside=` |
+| `GET …/:id/view` | A page with that picture, a link to download it and a form for the three options |
 
 `kind` is `bedding` or `joint`, which are plotted as poles, or `fold_axis`. `spacing` is 1 to 90
 degrees. A file is CSV with `dip_direction` and `dip` columns, and up to 100,000 readings. A node's
@@ -68,6 +72,13 @@ line break in a note.
 The circle shrinks as a dataset grows, and a reading can fall between the circles of a coarse grid.
 So keep the spacing under the result's `radius_degrees`, which is 14 for 300 readings and 2.4 for
 10,000.
+
+A net shows the levels that are multiples of the interval, and level 3, which is dashed. `interval`
+is 1 to 100,000 sigmas, and gets 400 if it has over 40 multiples among the levels. The default is the
+smallest of 1, 2, 5, 10, 20, 50 and so on that has at most 10. `dots=1` plots each reading, and
+`beside` is the id of another of the team's datasets, to draw on the right. An empty option is as if
+absent. A line is a list of `[x, y]`, with the higher counts on its right. It either repeats its first
+point or has both ends on the rim.
 
 ## How it's checked
 
@@ -84,6 +95,12 @@ So keep the spacing under the result's `radius_degrees`, which is 14 for 300 rea
 - Readings that plot as the same axes, in any order, have the same fingerprint at the same spacing.
   A vertical or horizontal axis is the same however it's written. For any other readings or spacing,
   different bytes are hashed. That the fingerprint is their whole SHA-256 is only tested.
+- The levels that are traced for a result are its own multiples of the interval and its own level 3,
+  and no others. The share of the way between two nodes at which a level falls is exact. Turning
+  those shares into points and lines is only tested.
+- No interval is accepted that has over 40 multiples on either net, and the default has at most 10.
+- Each of a picture's up to 41 bands gets a darker gray than the one below, and none gets white.
+  Painting each band with its own gray is only tested.
 
 **Proved of every route and job,** including any that's added later:
 - A dataset's number of readings and its fingerprint are those of its saved readings, and a saved
@@ -109,11 +126,12 @@ These take the store's word for its tables. What they say of datasets, contourin
 proved to be true of an empty store and to stay true. Nothing checks it of rows that an earlier
 release saved.
 
-**Proved of the seven GETs of one dataset,** which are its details, the status behind `/events`, its
-result, a comparison and the three spreadsheets: no reply or refusal depends on another team's
-datasets, readings, contourings or results, or on the team's own if the caller isn't in it. That each
-handler passes on the real caller and path is only tested. It says nothing of timing, and teams share
-the workers, so how long a dataset takes can show that others are busy.
+**Proved of nine GETs of one dataset,** which are its details, the status behind `/events`, its
+result, a comparison, the three spreadsheets, its lines and its picture, with any options: no reply or
+refusal depends on another team's datasets, readings, contourings or results, or on the team's own if
+the caller isn't in it. For `/view`, that's proved of fetching its one or two results, and the page
+itself is only tested. So is that each handler passes on the real caller and path. It says nothing of
+timing, and teams share the workers, so how long a dataset takes can show that others are busy.
 
 **Checked as it runs,** at every change: only a team or its tablets add its datasets, a team has a
 lead, a new contouring is queued and its team has a job, and the quotas hold.
@@ -134,9 +152,14 @@ lead, a new contouring is queued and its team has a job, and the quotas hold.
   that each line of an accepted file gives its own reading.
 - That a short team code stops the server before it opens its data, and that the code is in no
   reply, log line or stored file. test/team_code.py also tries that on the built server.
+- That just the nodes that reach a level are within or on its outline, that lines don't cross, and
+  that they close or meet the rim at opposite points. Those use generated counts. The triangles that
+  lines are traced through are checked at every spacing.
+- A picture's lines, shades, key, dots and captions, which are read back from the SVG. That odd names
+  give well-formed XML is tried on the built server.
 - The downloads, the comparison and the pages.
 - The largest datasets, and that no large body or reply holds up other callers. Those run on the
   built server, by test/largest.py, which needs Python 3.
 
-`stet test` notes that the access test can't judge /events, grid.csv and levels.csv, whose bodies
-name no team. src/privacy.stet and src/secrecy.tests cover those.
+`stet test` notes that the access test can't judge /events, /contours, grid.csv and levels.csv, whose
+bodies name no team. src/privacy.stet, src/secrecy.tests and src/drawing.tests cover those.
