@@ -1,10 +1,7 @@
 # Notes
 
 ## Open questions
-- **Does "lines never cross" hold apart from rounding, as rule 9 does?** It's taken so here. Where a
-  line passes within a few millionths of a node, rounding its points to six places can make two
-  stretches overlap by about a millionth of the net's radius. Preventing that would move points off
-  their level by more than rounding does.
+None.
 
 ## Rules that must always hold
 1. The counting circle is sized so that a uniform fabric of as many readings as mine would expect
@@ -25,6 +22,9 @@
 9. Apart from rounding to six places, every node that reaches a drawn level is within or on that
    level's outline, and every other node is outside it.
 10. Every line is at a whole multiple of its own dataset's sigma, even beside another.
+11. A change never alters a dataset's readings, its team, who submitted it or when.
+12. A dataset never shows counts, lines or a picture for a kind or spacing that it no longer has.
+13. Only its submitter or one of the team's leads changes a dataset.
 
 ## Other rules
 - Angles are rounded to a millionth of a degree as they come in, and a dip direction of 360 is 0.
@@ -50,8 +50,8 @@
 - In grid.csv, `level` is the highest contour that the node reaches, in sigmas, or 0.
 - Readings are "the same" if they plot as the same axes, in any order. Submitting them again adds a
   dataset, which shares the first one's status and result.
-- Results are shared only within a team, and only until the last dataset that uses one is deleted.
-  After that, the same readings are contoured again.
+- Results are shared only within a team, and only until the last dataset that uses one is deleted,
+  or changed so that it needs another. After that, the same readings are contoured again.
 - A team's datasets are contoured one at a time. There's no failed status: a job is tried until it's
   done.
 - Up to 64 teams share the workers at once. A further team waits its turn for one of those places,
@@ -62,7 +62,7 @@
   `beside`. An interval is written in digits alone.
 - A line crosses between neighboring nodes where the count, changing evenly across the net, equals
   its level. Between two nodes of the rim, it changes evenly along the arc. Lines aren't smoothed,
-  and never cross.
+  and never cross, apart from rounding.
 - A node that's exactly at a level reaches it, so a line may shrink to a point, which is given
   twice. A level that every node reaches has no lines.
 - Where a level meets the rim, it also meets it directly opposite. If a line only touches the rim,
@@ -77,7 +77,16 @@
   interval and the smallest one. Their spacings may differ, and a dataset may be beside itself.
 - The form at `/view` offers the finished datasets among the team's latest 50, and any older one
   that's already beside.
-- A dataset can't be edited. Its submitter or a lead may delete it.
+- A dataset's submitter or a lead may delete it, or change its name, kind or spacing, at any status.
+  Only a lead may do so for a tablet's. The caller and the dataset are checked before the values.
+- A changed dataset keeps its id and its place in the list, and takes no more of the quotas. A new
+  name alone leaves its status, finishing time and result. A new kind doesn't convert its angles.
+- With a new kind or spacing, a dataset shares the status, finishing time and result of any in its
+  team that's then "the same", so it may be done at once. Bedding and joints plot alike, so changing
+  one to the other contours nothing.
+- Changes that are sent at once are made one after the other, each to just the fields that it names.
+- `/events` sends `changed` for a new name, kind or spacing, even one that's changed straight back.
+  Changes that come close together may share one event.
 - Anyone may sign up. Anyone who's signed in may found a team, with the team code if the server has
   one. A `code` that isn't text is a wrong one. With no team code, any `code` is ignored.
 - If `POST /teams` has an `Idempotency-Key`, a hash of the whole request, which covers the code, is
