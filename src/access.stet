@@ -60,6 +60,13 @@ pub fn Viewer.dataset(self, state: State, id: Str) -> Dataset {
   @open(error.found(state.datasets.get((@team_id(), id))))
 }
 
+// Returns a dataset that the viewer may change or delete.
+pub fn Viewer.dataset_to_edit(self, state: State, id: Str) -> Dataset {
+  dataset = @dataset(state, id)
+  @require_self_or_lead(dataset.submitted_by)
+  dataset
+}
+
 pub fn Viewer.readings(self, state: State, id: Str) -> List<Reading> {
   @open(error.found(state.readings.get((@team_id(), id))))
 }

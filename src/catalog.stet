@@ -3,7 +3,7 @@ import server/jobs { Queue }
 import server/private_rows { Private }
 import server/saved_state { Tx }
 import ./access { Submitter, Viewer }
-import ./dataset { Dataset, Submission }
+import ./dataset { Correction, Dataset, Submission }
 import ./state { Key, State }
 import ./tally { Finished }
 import ./validity { inside, is_valid }
@@ -48,6 +48,19 @@ pub fn submit(
   (id, dataset)
 }
 
+// Gives a dataset the values that the correction has, and returns it.
+pub fn correct(edit state: State, viewer: Viewer, id: Str, correction: Correction) -> Dataset {
+  claim if is_valid(old state) { is_valid(state) }
+
+  was = viewer.dataset_to_edit(state, id)
+  dataset = Dataset { ..was, name: correction.name else was.name }
+  if dataset == was { return was }
+
+  team_id = viewer.team_id()
+  state.datasets.put((team_id, id), Private(team_id, dataset))
+  dataset
+}
+
 // Results aren't shared between teams, or one could learn what another has measured.
 fn request_contouring(edit state: State, edit tx: Tx, key: Key) {
   // There's a job just if the team doesn't have this contouring yet, finished or not.
@@ -83,8 +96,7 @@ pub fn delete(edit state: State, viewer: Viewer, id: Str) {
 
   claim state.datasets.differs_only_at((old state).datasets, deleted)
 
-  dataset = viewer.dataset(state, id)
-  viewer.require_self_or_lead(dataset.submitted_by)
+  dataset = viewer.dataset_to_edit(state, id)
   state.datasets.remove((viewer.team_id(), id))
   state.readings.remove((viewer.team_id(), id))
 

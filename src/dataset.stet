@@ -1,5 +1,6 @@
 // A set of readings that someone has submitted, with the spacing that they picked.
 import error
+import json { Json }
 import ./fabric
 import ./grid { Spacing }
 import ./kamb { ReadingCount, max_readings }
@@ -18,6 +19,10 @@ pub data Dataset {
   submitted_by: Text,
   submitted_at: Moment,
 }
+
+// New values for a dataset. A field that's left out stays as it is.
+pub data Correction { name: Name? }
+pub Correction is Json { null_is_none = false }
 
 // How far a contouring has got. One that's done has the time that it finished.
 pub type Progress = queued | running | done(Moment)

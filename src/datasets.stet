@@ -8,7 +8,7 @@ import server/updates
 import server/verbs { Verbs }
 import ./access { Viewer }
 import ./catalog
-import ./dataset { Dataset, Submission }
+import ./dataset { Correction, Dataset, Submission }
 import ./grid { Spacing }
 import ./orientation { Kind }
 import ./pages
@@ -24,6 +24,7 @@ pub fn add_routes(edit router: http.Router<Text>) {
   router.with(large_body, group => group.write("POST /teams/:team/datasets", upload))
   router.read("GET /teams/:team/datasets", list)
   router.read("GET /teams/:team/datasets/:id", show)
+  router.write("PATCH /teams/:team/datasets/:id", correct)
   router.write("DELETE /teams/:team/datasets/:id", delete)
   router.stream("GET /teams/:team/datasets/:id/events", watch)
 }
@@ -132,6 +133,23 @@ fn show(caller: SignedIn<Text>, request: Request, team: Str, id: Str) -> Dataset
 
 pub fn details_for(state: State, caller: SignedIn<Text>, team: Str, id: Str) -> DatasetView {
   view(state, team, id, access.viewer_for(state, caller, team).dataset(state, id))
+}
+
+fn correct(
+  caller: SignedIn<Text>,
+  request: Request,
+  team: Str,
+  id: Str,
+  body: http.Later<Correction>,
+) -> Response {
+  // Those who may not change it are turned away, whatever they sent.
+  saved = database.state()
+  _ = access.viewer_for(saved, caller, team).dataset_to_edit(saved, id)
+  correction = body.read()
+  database.write(request, caller, (state, tx) => {
+    dataset = catalog.correct(edit state, access.writer_for(state, tx, team), id, correction)
+    http.json_of(200, view(state, team, id, dataset))
+  })
 }
 
 fn delete(caller: SignedIn<Text>, request: Request, team: Str, id: Str) -> Response {

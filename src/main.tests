@@ -1,4 +1,5 @@
 // These tests run the real server on a simulated network, disk and clock.
+import json
 import tasks
 import server/access_test { Customer }
 import server/request_search
@@ -199,6 +200,10 @@ fn set_up_team(name: Str) -> Customer {
   for route in ["net.svg", "view"] {
     _ = lead.get("{dataset}/{route}?dots=1&beside={id_of(dataset)}")
   }
+
+  // Other teams will give their own datasets this name. A file name would turn an apostrophe into
+  // an underscore, and the access test would then take their own words for a leak.
+  _ = lead.patch(dataset, json.object().put("name", "{name} ridge").finish())
 
   tablet = tablet_with(name, create_key(lead, team))
   await_done(lead, path_of(team, end_day(tablet)))

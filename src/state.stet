@@ -163,31 +163,44 @@ fn dataset_rules(before: State, after: State, edit tx: Tx) {
     before.role(team_id, tx.user_id) is not none or (old_row is none and is_by_tablet(tx, team_id))
   })
 
-  tx.guard_rule("only its team adds or removes a dataset", by_own_team)
+  tx.guard_rule("only its team adds, changes or removes a dataset", by_own_team)
 
   // A proof can't tell whose key a tablet has, so this is the part of that rule that's proved.
   by_members = after.datasets.all_changes(before.datasets, ((team_id, _), old_row, _) => {
     old_row is none or before.role(team_id, tx.user_id) is not none
   })
 
-  kept_by_members = tx.keeps_rule("only a member of its team removes a dataset", by_members)
+  kept_by_members =
+    tx.keeps_rule("only a member of its team changes or removes a dataset", by_members)
   proved require kept_by_members
 
-  // This can't run, since a rule can't look inside a row.
+  // These can't run, since a rule can't look inside a row.
   if not tx.skips_proof {
+    // Only its submitter or a lead changes or removes a dataset.
     proved require every key: Key {
-      if inside(before.datasets.row(key)) is some(removed) and after.datasets.row(key) is none {
-        removed.submitted_by == tx.user_id or before.role(key.0, tx.user_id) is some(:lead)
+      if inside(before.datasets.row(key)) is some(was)
+          and inside(after.datasets.row(key)) != some(was) {
+        was.submitted_by == tx.user_id or before.role(key.0, tx.user_id) is some(:lead)
+      }
+    }
+
+    // A change leaves its number of readings, who submitted it and when.
+    proved require every key: Key {
+      if inside(before.datasets.row(key)) is some(was)
+          and inside(after.datasets.row(key)) is some(now) {
+        now.reading_count == was.reading_count
+          and now.submitted_by == was.submitted_by
+          and now.submitted_at == was.submitted_at
       }
     }
   }
 
-  is_fixed = after.datasets.all_changes(before.datasets, (key, old_row, new_row) => {
-    new_row is none or (old_row is none and new_row?.owner == some(key.0))
+  in_own_team = after.datasets.all_changes(before.datasets, (key, _, new_row) => {
+    new_row is none or new_row?.owner == some(key.0)
   })
 
-  kept_fixed = tx.keeps_rule("a dataset belongs to its team, and is never edited", is_fixed)
-  proved require kept_fixed
+  kept_in_team = tx.keeps_rule("a dataset belongs to its team", in_own_team)
+  proved require kept_in_team
 
   with_dataset = after.readings.all_changes(before.readings, (key, _, _) => {
     before.datasets.has(key) != after.datasets.has(key)

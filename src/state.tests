@@ -17,14 +17,8 @@ fn seat(edit state: State, member_id: Str, role: Role) {
   _ = state.teams.update("t", team => { team.roles[member_id] = role })
 }
 
-fn add_dataset(
-  edit state: State,
-  id: Str,
-  reading_count: Int = 1,
-  owner: Str = "t",
-  fingerprint: Str = "f",
-) {
-  dataset = Dataset {
+fn outcrop(reading_count: Int, fingerprint: Str) -> Dataset {
+  Dataset {
     name: "Outcrop",
     kind: :joint,
     spacing: 90,
@@ -33,8 +27,16 @@ fn add_dataset(
     submitted_by: "ann",
     submitted_at: Moment.epoch(),
   }
+}
 
-  state.datasets.put(("t", id), Private(owner, dataset))
+fn add_dataset(
+  edit state: State,
+  id: Str,
+  reading_count: Int = 1,
+  owner: Str = "t",
+  fingerprint: Str = "f",
+) {
+  state.datasets.put(("t", id), Private(owner, outcrop(reading_count, fingerprint)))
   state.readings.put(("t", id), Private(owner, List<Reading>()))
   if not state.contourings.has(("t", "f")) { finish(edit state, 90) }
 }
@@ -70,11 +72,25 @@ test "a team has at most 1,000 members" {
   expect not is_allowed("ann", state => for i in 2..1_001 { seat(edit state, "{i}", :member) })
 }
 
-test "only its team adds a dataset, and nobody edits one" {
+test "only its team adds a dataset" {
   expect is_allowed("bo", state => add_dataset(edit state, "e"))
   expect not is_allowed(each("cy", "key:k", ""), state => add_dataset(edit state, "e"))
   expect not is_allowed("bo", state => add_dataset(edit state, "e", owner: "u"))
-  expect not is_allowed("ann", state => add_dataset(edit state, "d", reading_count: 2))
+}
+
+fn rename(edit state: State, owner: Str = "t") {
+  dataset = Dataset { ..outcrop(1, "f"), name: "Ridge" }
+  state.datasets.put(("t", "d"), Private(owner, dataset))
+}
+
+test "only a member changes a dataset, and never its team or its readings" {
+  expect is_allowed("ann", state => rename(edit state))
+  expect not is_allowed(each("cy", "key:k", ""), state => rename(edit state))
+  expect not is_allowed("ann", state => rename(edit state, owner: "u"))
+  expect not is_allowed("ann", state => {
+    rename(edit state)
+    state.readings.put(("t", "d"), Private("t", [Reading { dip_direction: 0, dip: 0 }]))
+  })
 }
 
 fn remove_everything(edit state: State) {
