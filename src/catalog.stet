@@ -4,6 +4,7 @@ import server/private_rows { Private }
 import server/saved_state { Tx }
 import ./access { Submitter, Viewer }
 import ./dataset { Correction, Dataset, Submission }
+import ./fabric
 import ./state { Key, State }
 import ./tally { Finished }
 import ./validity { inside, is_valid }
@@ -49,15 +50,36 @@ pub fn submit(
 }
 
 // Gives a dataset the values that the correction has, and returns it.
-pub fn correct(edit state: State, viewer: Viewer, id: Str, correction: Correction) -> Dataset {
+pub fn correct(
+  edit state: State,
+  edit tx: Tx,
+  viewer: Viewer,
+  id: Str,
+  correction: Correction,
+) -> Dataset {
   claim if is_valid(old state) { is_valid(state) }
 
   was = viewer.dataset_to_edit(state, id)
-  dataset = Dataset { ..was, name: correction.name else was.name }
+  var dataset = Dataset {
+    ..was,
+    name: correction.name else was.name,
+    kind: correction.kind else was.kind,
+    spacing: correction.spacing else was.spacing,
+  }
+
   if dataset == was { return was }
+
+  // This takes about 5 ms at most. Doing it before the change would risk a kind or spacing that
+  // someone else has changed since.
+  if dataset.kind != was.kind or dataset.spacing != was.spacing {
+    readings = viewer.readings(state, id)
+    dataset.fingerprint = fabric.fingerprint(readings, dataset.kind, dataset.spacing)
+  }
 
   team_id = viewer.team_id()
   state.datasets.put((team_id, id), Private(team_id, dataset))
+  request_contouring(edit state, edit tx, (team_id, dataset.fingerprint))
+  release_contouring(edit state, (team_id, was.fingerprint))
   dataset
 }
 
@@ -83,8 +105,6 @@ fn queue_job(edit tx: Tx, key: Key) {
   Contourings {}.add(edit tx, team_id, Ticket { team_id, fingerprint })
 }
 
-// The contouring goes with the last dataset that uses it. If its job is still waiting, that then
-// finds nothing to do.
 pub fn delete(edit state: State, viewer: Viewer, id: Str) {
   claim if is_valid(old state) { is_valid(state) }
 
@@ -99,8 +119,12 @@ pub fn delete(edit state: State, viewer: Viewer, id: Str) {
   dataset = viewer.dataset_to_edit(state, id)
   state.datasets.remove((viewer.team_id(), id))
   state.readings.remove((viewer.team_id(), id))
+  release_contouring(edit state, (viewer.team_id(), dataset.fingerprint))
+}
 
-  key: Key = (viewer.team_id(), dataset.fingerprint)
+// A contouring goes with the last dataset that uses it. If its job is still waiting, that then
+// finds nothing to do.
+fn release_contouring(edit state: State, key: Key) {
   if state.datasets.count_by(it => it.contouring, key) == 0 {
     prove every other: Key {
       if inside(state.datasets.row(other)) is some(kept) { (other.0, kept.fingerprint) != key }
@@ -115,7 +139,8 @@ pub fn delete(edit state: State, viewer: Viewer, id: Str) {
 
 // Marks a contouring as running, or returns false if it no longer needs to run.
 pub fn begin(edit state: State, key: Key) -> Bool {
-  // A spare job, which a deleted twin can leave behind, finds its contouring done or gone.
+  // A spare job, which a deleted or changed dataset can leave behind, finds its contouring done or
+  // gone.
   claim result == ((old state).contourings.row(key) is some(:queued) | some(:running))
 
   if state.contourings.get(key) is not (some(:queued) | some(:running)) { return false }

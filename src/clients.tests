@@ -1,7 +1,7 @@
 // The people that the scenes are played by.
 import json
 import multipart
-import server/scenarios { Reply, TestClient, anonymous, as_user, becomes_true }
+import server/scenarios { Checkpoint, Reply, TestClient, anonymous, as_user, becomes_true }
 
 pub fn sign_up(name: Str) -> TestClient {
   as_user(name).with_login(anonymous().post("/join", "name={name}&password={name}+password", :form))
@@ -68,6 +68,10 @@ pub fn contoured(
   dataset = path_of(team, upload(member, team, file, spacing, kind))
   await_done(member, dataset)
   dataset
+}
+
+pub fn jobs_run(since: Checkpoint) -> Int {
+  since.log_lines().count(line => line.contains("contoured"))
 }
 
 pub const three_beds = "dip_direction,dip\n90,30\n100,35\n270,80\n"

@@ -1,11 +1,9 @@
 // Scenes that follow datasets from the upload to the result.
 import json { Json }
 import tasks
-import server/scenarios {
-  Checkpoint, becomes_true, checkpoint, kill, power_loss, set_disk_fault, start, wait,
-}
+import server/scenarios { becomes_true, checkpoint, kill, power_loss, set_disk_fault, start, wait }
 import ./clients {
-  add_member, await_done, contoured, found_team, path_of, sign_up, three_beds, upload,
+  add_member, await_done, contoured, found_team, jobs_run, path_of, sign_up, three_beds, upload,
 }
 import ./main
 import ./model
@@ -13,10 +11,6 @@ import ./model
 with scenarios
 
 fn with_server(scene: fn()) { scenarios.run(main.main, scene) }
-
-fn jobs_run(since: Checkpoint) -> Int {
-  since.log_lines().count(line => line.contains("contoured"))
-}
 
 data Parameters is Json {
   reading_count: Int,

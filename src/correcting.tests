@@ -1,8 +1,9 @@
 // Scenes in which datasets are corrected after they've been submitted.
-import server/scenarios { TestClient, anonymous, checkpoint, kill, start, wait }
+import json { Json }
+import server/scenarios { TestClient, anonymous, checkpoint, kill, set_disk_fault, start, wait }
 import ./clients {
-  add_member, await_done, create_key, end_day, found_team, id_of, path_of, sign_up, tablet_with,
-  upload,
+  add_member, await_done, create_key, end_day, found_team, id_of, jobs_run, path_of, sign_up,
+  tablet_with, upload,
 }
 import ./main
 import ./seen { Picture }
@@ -29,6 +30,23 @@ fn Crew.beds(self, times: Int, row: Str, name: Str = "Ridge") -> Text {
   dataset
 }
 
+// Corrects a dataset, and waits for it to be contoured.
+fn Crew.correct(self, dataset: Str, body: Str) {
+  expect @bo.patch(dataset, body).status() == 200
+  await_done(@bo, dataset)
+}
+
+data Level is Json { sigmas: Int }
+data Node is Json { trend: F64, plunge: F64, count: Int }
+data Result is Json { levels: List<Level>, nodes: List<Node> }
+
+fn result_of(member: TestClient, dataset: Str) -> Result {
+  json.try_decode<Result>(member.get("{dataset}/result").body) else panic("it's a result")
+}
+
+// The counts at spacing 90 are those of north, east, south, west and the center.
+fn Result.counts(self) -> List<Int> { @nodes.map(node => node.count) }
+
 fn picture_of(member: TestClient, dataset: Str) -> seen.Net {
   Picture(member.get("{dataset}/net.svg?dots=1").body).nets[0]
 }
@@ -44,7 +62,7 @@ test "a new name shows everywhere, and leaves all else as it was" {
     renamed = bo.patch(ridge, `{"name": "Ridge"}`)
     expect renamed.status() == 200 and renamed.text_at("status") == "done"
     expect renamed.body == details.replace("Rigde", "Ridge")
-    for again in [`{"name": "Ridge"}`, "\{}"] {
+    for again in [`{"name": "Ridge"}`, "\{}", `{"kind": "bedding", "spacing": 90}`] {
       reply = bo.patch(ridge, again)
       expect reply.status() == 200 and reply.body == renamed.body
     }
@@ -57,7 +75,7 @@ test "a new name shows everywhere, and leaves all else as it was" {
     expect picture_of(bo, ridge).caption()[0] == "Ridge"
     expect bo.get("{ridge}/result").body == result.replace("Rigde", "Ridge")
     wait(1m)
-    expect not since.log_lines().any(line => line.contains("contoured"))
+    expect jobs_run(since) == 0
   })
 }
 
@@ -66,12 +84,20 @@ test "a bad value, a null or another field changes nothing" {
     ridge = crew.beds(9, "0,0")
     details = crew.bo.get(ridge).body
     for bad in [
+      `{"spacing": 0}`,
+      `{"spacing": 91}`,
+      `{"spacing": 2.5}`,
+      `{"spacing": "45"}`,
+      `{"spacing": null}`,
+      `{"kind": "fault"}`,
+      `{"kind": null}`,
       `{"name": ""}`,
       `{"name": " "}`,
       `{"name": null}`,
       `{"name": 7}`,
       "\{\"name\": \"{"a".repeat(201)}\"}",
       `{"readings": []}`,
+      `{"name": "Crest", "spacing": 0}`,
       `{"name": "Crest", "submitted_by": "cy"}`,
       "null",
       "[]",
@@ -122,5 +148,114 @@ test "only its submitter or a lead changes a dataset, and others are refused as 
     expect bo.delete("{team}/members/{bo.get("/me").text_at("id")}").status() == 204
     expect bo.patch(ridge, `{"name": "Mine"}`).status() == 404
     expect lead.get(ridge).body == renamed.body and lead.get(day).text_at("name") == "Monday"
+  })
+}
+
+test "a new spacing gives the same dataset a new grid" {
+  with_crew(crew => {
+    Crew { team, bo, .. } = crew
+    _ = crew.beds(1, "0,0")
+    beds = crew.beds(16, "120,30")
+    _ = crew.beds(2, "0,0")
+    listed = bo.get("{team}/datasets")
+    expect result_of(bo, beds).counts() == [0, 0, 0, 0, 16]
+    expect picture_of(bo, beds).caption().has("Coarse grid")
+
+    wait(1m)
+    crew.correct(beds, `{"spacing": 45}`)
+    found = result_of(bo, beds)
+    expect found.nodes.size == 13
+      and found.nodes.filter(node => node.count != 0) == [
+        Node { trend: 0.0, plunge: 45.0, count: 16 },
+        Node { trend: 270.0, plunge: 45.0, count: 16 },
+        Node { trend: 0.0, plunge: 90.0, count: 16 },
+      ]
+    expect bo.get("{beds}/result").text_at("parameters.sigma") == "1.92"
+    expect found.levels.map(level => level.sigmas) == [1, 2, 3, 4, 5, 6, 7, 8]
+    expect picture_of(bo, beds).caption()[1..] == [
+      "16 bedding readings, spacing 45°",
+      "Interval 1 σ, peak 8.3 σ",
+      "Equal area, lower hemisphere",
+    ]
+
+    relisted = bo.get("{team}/datasets")
+    expect relisted.int_at("datasets.size") == 3
+    for i in 0..3 {
+      for field in ["id", "submitted_by", "submitted_at"] {
+        expect relisted.text_at("datasets.{i}.{field}") == listed.text_at("datasets.{i}.{field}")
+      }
+    }
+  })
+}
+
+test "a new kind reads the same two numbers as that kind does" {
+  with_crew(crew => {
+    Crew { team, bo, .. } = crew
+    hinges = crew.beds(6, "90,0")
+    readings = bo.get("{hinges}/readings.csv").body
+    expect result_of(bo, hinges).counts() == [0, 0, 0, 0, 6]
+
+    crew.correct(hinges, `{"kind": "fold_axis", "name": "Hinges"}`)
+    expect result_of(bo, hinges).counts() == [0, 6, 0, 6, 0]
+    expect bo.get("{hinges}/readings.csv").body == readings
+    expect picture_of(bo, hinges).dots == List.filled(6, (1.0, 0.0))
+    expect picture_of(bo, hinges).caption()[..2] == ["Hinges", "6 fold axis readings, spacing 90°"]
+    expect bo.get("{team}/upload").contains("<td>Hinges</td><td>fold_axis</td>")
+  })
+}
+
+test "a comparison goes by the new spacing" {
+  with_crew(crew => {
+    (ridge, beds, hinges) = (crew.beds(9, "0,0"), crew.beds(16, "120,30"), crew.beds(6, "90,0"))
+    crew.correct(beds, `{"spacing": 45}`)
+    crew.correct(hinges, `{"kind": "fold_axis", "name": "Hinges"}`)
+    expect crew.bo.get("{hinges}/compare/{id_of(ridge)}").status() == 200
+
+    crew.correct(hinges, `{"spacing": 45}`)
+    refused = crew.bo.get("{hinges}/compare/{id_of(ridge)}")
+    expect refused.status() == 409 and refused.text_at("error") == "different_spacing"
+    expect crew.bo.get("{hinges}/compare/{id_of(beds)}").status() == 200
+  })
+}
+
+test "until it's contoured again, nothing shows its old result, which its twin keeps" {
+  body = each(`{"spacing": 45}`, `{"kind": "fold_axis"}`)
+  with_crew(crew => {
+    bo = crew.bo
+    (ridge, twin) = (crew.beds(9, "0,0"), crew.beds(9, "0,0"))
+    (details, result) = (bo.get(twin).body, bo.get("{twin}/result").body)
+
+    // Counting takes no simulated time, so a slow disk is what keeps it waiting.
+    set_disk_fault(:slow(5s))
+    changed = bo.patch(ridge, body)
+    expect changed.text_at("status") == "queued" and not changed.contains("finished_at")
+    parts = ["result", "grid.csv", "levels.csv", "contours", "net.svg", "view"]
+    with_twin = ["compare/", "net.svg?beside=", "view?beside="]
+    for path in parts.map(part => "{ridge}/{part}")
+        + with_twin.map(it => "{twin}/{it}{id_of(ridge)}") {
+      refused = bo.get(path)
+      expect refused.status() == 409 and refused.text_at("error") == "not_finished"
+    }
+
+    expect bo.get("{ridge}/readings.csv").status() == 200
+    await_done(bo, ridge)
+    expect bo.get(twin).body == details and bo.get("{twin}/result").body == result
+
+    // The address is the same as before, so a browser mustn't keep what it had.
+    for part in parts {
+      expect bo.get("{ridge}/{part}").header("cache-control").contains("no-store")
+    }
+  })
+}
+
+test "beds that become joints keep their result, and no job runs" {
+  with_crew(crew => {
+    ridge = crew.beds(9, "0,0")
+    details = crew.bo.get(ridge).body
+    since = checkpoint()
+    expect crew.bo.patch(ridge, `{"kind": "joint"}`).body == details.replace("bedding", "joint")
+    expect picture_of(crew.bo, ridge).caption()[1] == "9 joint readings, spacing 90°"
+    wait(1m)
+    expect jobs_run(since) == 0
   })
 }

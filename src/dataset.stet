@@ -21,7 +21,7 @@ pub data Dataset {
 }
 
 // New values for a dataset. A field that's left out stays as it is.
-pub data Correction { name: Name? }
+pub data Correction { name: Name?, kind: Kind?, spacing: Spacing? }
 pub Correction is Json { null_is_none = false }
 
 // How far a contouring has got. One that's done has the time that it finished.

@@ -147,7 +147,8 @@ fn correct(
   _ = access.viewer_for(saved, caller, team).dataset_to_edit(saved, id)
   correction = body.read()
   database.write(request, caller, (state, tx) => {
-    dataset = catalog.correct(edit state, access.writer_for(state, tx, team), id, correction)
+    dataset =
+      catalog.correct(edit state, edit tx, access.writer_for(state, tx, team), id, correction)
     http.json_of(200, view(state, team, id, dataset))
   })
 }

@@ -42,9 +42,10 @@ claim before state.State.found_team(_, _, _, _) inside teams.create {
   TeamCode.admits returned true
 }
 
-// No route or job can queue a job, except by submitting a dataset, whose claims say when it does.
+// No route or job can queue a job, except by submitting or correcting a dataset. Their claims say
+// when they do.
 claim never uses jobs.Queue.add except [catalog.queue_job]
-claim never uses catalog.queue_job except [catalog.submit]
+claim never uses catalog.queue_job except [catalog.submit, catalog.correct]
 
 // Nothing is counted outside a job.
 claim never uses tally.Tally.new except [workers.contour]

@@ -197,13 +197,14 @@ fn set_up_team(name: Str) -> Customer {
   _ = add_member(lead, team, member)
   spare_seat = add_member(lead, team, spare, "lead")
   dataset = contoured(lead, team, three_beds, "90")
-  for route in ["net.svg", "view"] {
-    _ = lead.get("{dataset}/{route}?dots=1&beside={id_of(dataset)}")
+  for route in ["contours", "net.svg", "view"] {
+    _ = lead.get("{dataset}/{route}?interval=1&dots=1&beside={id_of(dataset)}")
   }
 
   // Other teams will give their own datasets this name. A file name would turn an apostrophe into
   // an underscore, and the access test would then take their own words for a leak.
-  _ = lead.patch(dataset, json.object().put("name", "{name} ridge").finish())
+  _ = lead.patch(dataset, json.object().put("name", "{name} ridge").put("spacing", 60).finish())
+  await_done(lead, dataset)
 
   tablet = tablet_with(name, create_key(lead, team))
   await_done(lead, path_of(team, end_day(tablet)))

@@ -117,6 +117,16 @@ test "a team has at most 10,000 datasets and 10,000,000 readings" {
   expect not is_allowed("ann", state => for i in 0..100 { add_dataset(edit state, "{i}", 100_000) })
 }
 
+test "a changed dataset takes no more of a full quota" {
+  expect is_allowed("ann", state => {
+    for i in 1..10_000 {
+      add_dataset(edit state, "{i}", if i == 1 { 1_999 } else { 1_000 })
+    }
+
+    rename(edit state)
+  })
+}
+
 test "a finished result is never changed, run again or lost" {
   user_id = each("ann", "")
   expect not is_allowed(user_id, state => finish(edit state, 45))
