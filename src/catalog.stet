@@ -68,6 +68,7 @@ pub fn correct(
   }
 
   if dataset == was { return was }
+  dataset.revision += 1
 
   // This takes about 5 ms at most. Doing it before the change would risk a kind or spacing that
   // someone else has changed since.

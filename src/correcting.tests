@@ -1,5 +1,6 @@
 // Scenes in which datasets are corrected after they've been submitted.
 import json { Json }
+import tasks
 import server/scenarios { TestClient, anonymous, checkpoint, kill, set_disk_fault, start, wait }
 import ./clients {
   add_member, await_done, create_key, end_day, found_team, id_of, jobs_run, path_of, sign_up,
@@ -257,5 +258,43 @@ test "beds that become joints keep their result, and no job runs" {
     expect picture_of(crew.bo, ridge).caption()[1] == "9 joint readings, spacing 90°"
     wait(1m)
     expect jobs_run(since) == 0
+  })
+}
+
+test "a watcher is told of a new name, kind or spacing, even if the status stays done" {
+  with_crew(crew => {
+    Crew { bo, cy, .. } = crew
+    ridge = crew.beds(9, "0,0", "Rigde")
+    crew.correct(crew.beds(9, "0,0"), `{"spacing": 45}`)
+    events = cy.stream("{ridge}/events")
+    expect events.next(10s).contains("changed")
+
+    for body in [`{"name": "Ridge"}`, `{"kind": "joint"}`, `{"spacing": 45}`] {
+      expect bo.patch(ridge, body).text_at("status") == "done"
+      expect events.next(10s).contains("changed")
+      for again in [body, "\{}"] { expect bo.patch(ridge, again).status() == 200 }
+      expect events.next(5s).end is :gave_up
+    }
+
+    set_disk_fault(:slow(2s))
+    _ = bo.patch(ridge, `{"spacing": 30}`)
+    for status in ["queued", "running", "done"] {
+      expect events.next(10s).contains("changed")
+      expect cy.get(ridge).text_at("status") == status
+    }
+  })
+}
+
+test "a watcher is told of a name that's changed straight back" {
+  with_crew(crew => {
+    ridge = crew.beds(9, "0,0")
+    events = crew.cy.stream("{ridge}/events")
+    expect events.next(10s).contains("changed")
+
+    // In some runs, both are saved before the stream next looks.
+    bodies = [`{"name": "Crest"}`, `{"name": "Ridge"}`]
+    replies = simulate(only: [], () => tasks.map(bodies, body => crew.bo.patch(ridge, body)))
+    expect replies.all(reply => reply.status() == 200)
+    expect events.next(10s).contains("changed")
   })
 }

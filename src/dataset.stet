@@ -18,6 +18,7 @@ pub data Dataset {
   fingerprint: Text,
   submitted_by: Text,
   submitted_at: Moment,
+  revision: Int = 0,  // how many times it has been changed
 }
 
 // New values for a dataset. A field that's left out stays as it is.

@@ -44,7 +44,8 @@ pub data DatasetView is Json {
 }
 
 pub fn view(state: State, team_id: Str, id: Str, dataset: Dataset) -> DatasetView {
-  Dataset { name, kind, spacing, reading_count, fingerprint, submitted_by, submitted_at } = dataset
+  Dataset { name, kind, spacing, reading_count, fingerprint, submitted_by, submitted_at, .. } =
+    dataset
   progress = state.contourings.get((team_id, fingerprint)) else panic("a dataset has a contouring")
   (status, finished_at): (Status, Moment?) = match progress {
     :queued => (:queued, none)
@@ -160,18 +161,20 @@ fn delete(caller: SignedIn<Text>, request: Request, team: Str, id: Str) -> Respo
   })
 }
 
-// Sends a `changed` event at once, and again whenever the status changes.
+// Sends a `changed` event at once, and again whenever the dataset or its status changes.
 fn watch(caller: SignedIn<Text>, edit out: http.Stream, request: Request, team: Str, id: Str) {
-  _ = status_for(database.state(), caller, team, id)
+  _ = version_for(database.state(), caller, team, id)
 
   // The stream ends if the dataset is deleted, or the watcher leaves the team.
   updates.notify_on_change(request, caller.id, edit out, () => {
-    some(status_for(database.state(), caller, team, id)) catch error.Error { status: 404, .. } {
+    some(version_for(database.state(), caller, team, id)) catch error.Error { status: 404, .. } {
       none
     }
   })
 }
 
-pub fn status_for(state: State, caller: SignedIn<Text>, team: Str, id: Str) -> Status {
-  details_for(state, caller, team, id).status
+// Comparing the values themselves would miss a change that's undone before the stream next looks.
+pub fn version_for(state: State, caller: SignedIn<Text>, team: Str, id: Str) -> (Int, Status) {
+  dataset = access.viewer_for(state, caller, team).dataset(state, id)
+  (dataset.revision, view(state, team, id, dataset).status)
 }

@@ -75,7 +75,7 @@ pub fn hidden_from_details(edit state: State, get: Get, key: Key, row: Row) -> P
 pub fn hidden_from_events(edit state: State, get: Get, key: Key, row: Row) -> ProofOnly<Bool> {
   claim result
 
-  ignores(edit state, get, key, row, now => datasets.status_for(now, get.caller, get.team, get.id))
+  ignores(edit state, get, key, row, now => datasets.version_for(now, get.caller, get.team, get.id))
 }
 
 pub fn hidden_from_result(edit state: State, get: Get, key: Key, row: Row) -> ProofOnly<Bool> {
