@@ -3,8 +3,8 @@ import json { Json }
 import tasks
 import server/scenarios { TestClient, anonymous, checkpoint, kill, set_disk_fault, start, wait }
 import ./clients {
-  add_member, await_done, create_key, end_day, found_team, id_of, jobs_run, path_of, sign_up,
-  tablet_with, upload,
+  add_member, await_done, contoured, create_key, end_day, found_team, id_of, jobs_run, path_of,
+  sign_up, tablet_with, upload,
 }
 import ./main
 import ./seen { Picture }
@@ -23,10 +23,11 @@ fn with_crew(scene: fn(Crew)) {
   })
 }
 
+fn file_of(times: Int, row: Str) -> Text { "dip_direction,dip\n{"{row}\n".repeat(times)}" }
+
 // Returns the path of a finished dataset of beds that are all alike, at spacing 90.
 fn Crew.beds(self, times: Int, row: Str, name: Str = "Ridge") -> Text {
-  file = "dip_direction,dip\n{"{row}\n".repeat(times)}"
-  dataset = path_of(@team, upload(@bo, @team, file, "90", name: name))
+  dataset = path_of(@team, upload(@bo, @team, file_of(times, row), "90", name: name))
   await_done(@bo, dataset)
   dataset
 }
@@ -296,5 +297,89 @@ test "a watcher is told of a name that's changed straight back" {
     replies = simulate(only: [], () => tasks.map(bodies, body => crew.bo.patch(ridge, body)))
     expect replies.all(reply => reply.status() == 200)
     expect events.next(10s).contains("changed")
+  })
+}
+
+// Returns the result of six readings 90/0 that are uploaded to another team with these values.
+fn Crew.uploaded_result(self, kind: Str, spacing: Str) -> Result {
+  result_of(@cy, contoured(@cy, found_team(@cy), file_of(6, "90,0"), spacing, kind))
+}
+
+test "corrections that are sent at once each change their own field" {
+  with_crew(crew => {
+    Crew { lead, bo, .. } = crew
+    expected = crew.uploaded_result("fold_axis", "45")
+    hinges = crew.beds(6, "90,0")
+    sent = [(bo, `{"kind": "fold_axis"}`), (lead, `{"spacing": 45}`), (bo, `{"name": "Hinges"}`)]
+    simulate(only: [], () => {
+      statuses = tasks.map(sent, ((client, body)) => client.patch(hinges, body).status())
+      expect statuses == [200, 200, 200]
+      wait(1s)
+    })
+
+    expect bo.get(hinges).contains(`"name":"Hinges","kind":"fold_axis","spacing":45`)
+    expect result_of(bo, hinges) == expected
+  })
+}
+
+test "a dataset that's changed while it's queued or running gets the result of its last values" {
+  (delay, spacing) = (each(0s, 1s, 3s, 5s), each("90", "45", "30"))
+  with_crew(crew => {
+    expected = crew.uploaded_result("bedding", spacing)
+    beds = crew.beds(6, "90,0")
+    set_disk_fault(:slow(2s))
+    expect crew.bo.patch(beds, `{"spacing": 45}`).text_at("status") == "queued"
+    wait(delay)
+    _ = tasks.all(
+      () => crew.bo.patch(beds, `{"spacing": 60}`),
+      () => {
+        wait(100ms)
+        crew.correct(beds, "\{\"spacing\": {spacing}}")
+      },
+    )
+
+    expect result_of(crew.bo, beds) == expected
+    wait(1m)
+    expect result_of(crew.bo, beds) == expected
+  })
+}
+
+test "a correction that races a deletion doesn't bring the dataset back" {
+  with_crew(crew => {
+    ridge = crew.beds(9, "0,0")
+    (changed, deleted) = simulate(only: [], () => {
+      tasks.all(() => crew.bo.patch(ridge, `{"spacing": 45}`), () => crew.lead.delete(ridge))
+    })
+
+    expect changed.status() is 200 | 404 and deleted.status() == 204
+    wait(1m)
+    expect crew.bo.get(ridge).status() == 404
+
+    // Neither result is left behind.
+    for spacing in ["90", "45"] {
+      expect upload(crew.bo, crew.team, file_of(9, "0,0"), spacing).text_at("status") == "queued"
+    }
+  })
+}
+
+// Each run has a different crash, power loss, full disk or failed sync.
+test "whatever fails, a correction is made whole or not at all, and the dataset is contoured" {
+  set_time_limit(5m)
+  with_crew(crew => {
+    hinges = crew.beds(6, "90,0")
+    reply = simulate(() => {
+      sent = crew.bo.patch(hinges, `{"kind": "fold_axis", "name": "Hinges"}`)
+      wait(1s)
+      sent
+    })
+
+    await_done(crew.bo, hinges)
+    shown = crew.bo.get(hinges)
+    found = (shown.text_at("kind"), result_of(crew.bo, hinges).counts())
+    if reply.end is :status(200) or shown.text_at("name") == "Hinges" {
+      expect shown.text_at("name") == "Hinges" and found == ("fold_axis", [0, 6, 0, 6, 0])
+    } else {
+      expect found == ("bedding", [0, 0, 0, 0, 6])
+    }
   })
 }

@@ -1,9 +1,9 @@
-// Two teams submit and delete datasets in generated orders, and the server is compared with a plain
-// list. What the list expects of one team never depends on the other's entries.
+// Two teams submit, correct and delete datasets in generated orders, and the server is compared
+// with a plain list. What the list expects of one team never depends on the other's entries.
 import json { Json }
 import tasks
 import server/scenarios { Reply, TestClient, checkpoint, power_loss, start, wait }
-import ./clients { create_key, end_day, found_team, path_of, sign_up, tablet_with, upload }
+import ./clients { create_key, end_day, found_team, id_of, path_of, sign_up, tablet_with, upload }
 import ./main
 import ./model
 
@@ -16,6 +16,7 @@ table Sample | twins: Int | kind: Str   | spacing: Int | rows: Str {
   poles      | 1          | "fold_axis" | 30           | "280,55 270,60 90,10"
   as_lines   | 2          | "fold_axis" | 30           | "90,30 100,35 270,80"
   coarser    | 3          | "bedding"   | 90           | "90,30 100,35 270,80"
+  as_joints  | 1          | "joint"     | 30           | "90,30 100,35 270,80"
   repeated   | 4          | "bedding"   | 30           | "90,30 100,35 270,80 270,80"
 }
 
@@ -49,7 +50,14 @@ fn expect_own_result(member: TestClient, dataset: Str, sample: Sample) {
 }
 
 type Side = Int where 0 <= it <= 1
-type Action = submit(Side, Sample) | from_tablet(Side) | delete_oldest(Side) | lose_power
+
+type Action =
+  | submit(Side, Sample)
+  | from_tablet(Side)
+  | correct(Side, Sample)  // the team's oldest dataset of the same rows, to be this sample
+  | delete_oldest(Side)
+  | lose_power
+
 type Actions = List<Action> where it.size <= 12
 data Entry { side: Side, path: Text, sample: Sample }
 
@@ -64,6 +72,12 @@ fn play(actions: [Action]) {
       (side, sample, reply) = match action {
         :submit(side, sample) => (side, sample, sample.send(leads[side], teams[side]))
         :from_tablet(side) => (side, Sample.beds, end_day(tablets[side]))
+        :correct(side, sample) => {
+          entry = entries.first_where(it => it.side == side and it.sample.rows == sample.rows)
+            else continue
+          body = json.object().put("kind", sample.kind).put("spacing", sample.spacing).finish()
+          (side, sample, leads[side].patch(entry.path, body))
+        }
         :delete_oldest(side) => {
           at = entries.find_where(entry => entry.side == side) else continue
           expect leads[side].delete(entries.remove(at).path).status() == 204
@@ -79,7 +93,14 @@ fn play(actions: [Action]) {
       has_twin = entries.any(entry => entry.side == side and entry.sample.twins == sample.twins)
       expect reply.text_at("status") == if has_twin { "done" } else { "queued" }
       if not has_twin { jobs += 1 }
-      entries.push(Entry { side, path: path_of(teams[side], reply), sample })
+      expect reply.status() == if action is :correct(_, _) { 200 } else { 201 }
+      path = path_of(teams[side], reply)
+      if entries.find_where(entry => entry.path == path) is some(at) {
+        entries[at].sample = sample
+      } else {
+        entries.push(Entry { side, path, sample })
+      }
+
       wait(1s)
     }
 
@@ -89,8 +110,9 @@ fn play(actions: [Action]) {
     }
 
     for side, lead in leads {
-      expect lead.get("{teams[side]}/datasets").int_at("datasets.size")
-        == entries.count(entry => entry.side == side)
+      listed = lead.get("{teams[side]}/datasets")
+      expect List.filled_by(listed.int_at("datasets.size"), i => listed.text_at("datasets.{i}.id"))
+        == entries.filter(entry => entry.side == side).map(entry => id_of(entry.path)).reversed()
     }
   })
 }
@@ -108,6 +130,20 @@ test "another team's twin doesn't keep a result, and deleting it doesn't remove 
     :delete_oldest(0),
     :submit(1, :poles),
     :submit(0, :reordered),
+  ])
+}
+
+test "a corrected dataset joins a twin, leaves it its result, and takes its own with it" {
+  play([
+    :from_tablet(0),
+    :submit(0, :poles),
+    :submit(0, :as_lines),
+    :submit(1, :coarser),
+    :correct(0, :as_lines),
+    :correct(0, :coarser),
+    :lose_power,
+    :correct(0, :as_joints),
+    :correct(0, :coarser),
   ])
 }
 
