@@ -5,6 +5,7 @@ import concurrent.futures
 import csv
 import functools
 import http.cookiejar
+import itertools
 import json
 import math
 import os
@@ -29,8 +30,8 @@ class Client:
         cookies = urllib.request.HTTPCookieProcessor(http.cookiejar.CookieJar())
         self.opener = urllib.request.build_opener(urllib.request.ProxyHandler({}), cookies)
 
-    def send(self, path, body=None, content_type=None, key=None):
-        request = urllib.request.Request(os.environ["URL"] + path, body)
+    def send(self, path, body=None, content_type=None, key=None, method=None):
+        request = urllib.request.Request(os.environ["URL"] + path, body, method=method)
         if content_type:
             request.add_header("content-type", content_type)
         if key:
@@ -43,6 +44,10 @@ class Client:
 
     def post(self, path, value, key=None):
         return json.loads(self.send(path, json.dumps(value).encode(), "application/json", key))
+
+    def patch(self, path, value):
+        body = json.dumps(value).encode()
+        return json.loads(self.send(path, body, "application/json", method="PATCH"))
 
     def found_team(self):
         return "/teams/" + self.post("/teams", {"name": "Moine"})["id"]
@@ -171,12 +176,28 @@ def check_others_served(what, send):
     assert not all(holds_up_others(send) for _ in range(8)), f"{what} holds up other callers"
 
 
-def check_refused(submit):
+def check_refused(send, status=400):
     try:
-        submit()
-        raise AssertionError("a bad dataset was accepted")
+        send()
+        raise AssertionError(f"a request was accepted, and should have got {status}")
     except urllib.error.HTTPError as refusal:
-        assert refusal.code == 400
+        assert refusal.code == status
+
+
+def check_unfinished(client, dataset):
+    for part in ["result", "grid.csv", "net.svg"]:
+        check_refused(lambda: client.send(f"{dataset}/{part}"), 409)
+    Client().send("/healthz")
+    assert client.get(dataset)["status"] != "done", "others weren't answered until it was done"
+
+
+def check_largest_correction(client, dataset):
+    """The request is small, but each new spacing has all the readings hashed again."""
+    spacings = itertools.count(80)
+    check_others_served("a correction", lambda: client.patch(dataset, {"spacing": next(spacings)}))
+    client.await_done(dataset)
+    assert client.patch(dataset, {"spacing": 1})["status"] in ["queued", "running"]
+    check_unfinished(client, dataset)
 
 
 def filled_with(piece):
@@ -248,6 +269,16 @@ def main():
 
         check_edge(ann, quiet_team)
 
+        refined = ann.upload(quiet_team, rows, 90)
+        ann.await_done(refined)
+        assert ann.patch(refined, {"spacing": 1})["status"] in ["queued", "running"]
+        server.kill()
+        server.wait()
+        server = start()
+        check_unfinished(ann, refined)
+        ann.await_done(refined)
+        assert len(result["nodes"]) == 20_821 and ann.get(f"{refined}/result") == result
+
         key = ann.post(f"{teams[0]}/keys", {"label": "Tablet", "password": password})["key"]
         readings = [{"dip_direction": direction, "dip": dip} for direction, dip in scattered[::-1]]
         day = {"name": "Monday", "kind": "bedding", "spacing": 1, "readings": readings}
@@ -272,6 +303,7 @@ def main():
         check_heavy_requests(ann, teams[0], key, flat)
         check_largest_picture(ann, left, right)
         assert ann.send(f"{left}/contours?interval=1") == lines
+        check_largest_correction(ann, refined)
     finally:
         server.kill()
 
