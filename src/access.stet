@@ -60,6 +60,10 @@ pub fn Viewer.dataset(self, state: State, id: Str) -> Dataset {
   @open(error.found(state.datasets.get((@team_id(), id))))
 }
 
+pub spec fn Viewer.may_edit(self, dataset: Dataset) -> Bool {
+  dataset.submitted_by == @user_id or @role is :lead
+}
+
 // Returns a dataset that the viewer may change or delete.
 pub fn Viewer.dataset_to_edit(self, state: State, id: Str) -> Dataset {
   dataset = @dataset(state, id)

@@ -7,7 +7,7 @@ import ./dataset { Correction, Dataset, Submission }
 import ./fabric
 import ./state { Key, State }
 import ./tally { Finished }
-import ./validity { inside, is_valid }
+import ./validity { describes, inside, is_valid }
 import ./workers { Contourings, Ticket }
 
 // Saves a dataset, and returns it with its new id.
@@ -59,6 +59,42 @@ pub fn correct(
 ) -> Dataset {
   claim if is_valid(old state) { is_valid(state) }
 
+  // It's made just if the dataset is there, and the viewer may change it.
+  spec key = (viewer.team_id(), id)
+  spec earlier = inside((old state).datasets.row(key))
+  claim if is_valid(old state) { succeeds == (earlier is some(found) and viewer.may_edit(found)) }
+
+  // That dataset gets the values that were sent, and keeps the rest. No other changes.
+  claim if succeeds { inside(state.datasets.row(key)) == some(result) }
+  claim if succeeds and earlier is some(found) {
+    result.name == (correction.name else found.name)
+      and result.kind == (correction.kind else found.kind)
+      and result.spacing == (correction.spacing else found.spacing)
+  }
+
+  claim state.datasets.differs_only_at((old state).datasets, key)
+
+  // Its watchers go by its revision, which rises if anything about it changes.
+  claim if succeeds and earlier is some(found) {
+    result == found or result.revision > found.revision
+  }
+
+  // With the same kind and spacing, its status and result stay, and so does everyone's.
+  claim if succeeds
+      and is_valid(old state)
+      and earlier is some(found)
+      and (result.kind, result.spacing) == (found.kind, found.spacing) {
+    result.fingerprint == found.fingerprint
+      and identical(state.contourings, (old state).contourings)
+      and identical(state.results, (old state).results)
+  }
+
+  // A job is queued just if the team has no contouring with its new fingerprint.
+  claim if succeeds and is_valid(old state) {
+    queue_job.calls.size
+      == if (old state).contourings.row((key.0, result.fingerprint)) is none { 1 } else { 0 }
+  }
+
   was = viewer.dataset_to_edit(state, id)
   var dataset = Dataset {
     ..was,
@@ -77,9 +113,14 @@ pub fn correct(
     dataset.fingerprint = fabric.fingerprint(readings, dataset.kind, dataset.spacing)
   }
 
+  prove if inside(state.readings.row(key)) is some(own) and describes(was, own) {
+    describes(dataset, own)
+  }
+
   team_id = viewer.team_id()
   state.datasets.put((team_id, id), Private(team_id, dataset))
   request_contouring(edit state, edit tx, (team_id, dataset.fingerprint))
+  prove if is_valid(old state) { is_valid(state) }
   release_contouring(edit state, (team_id, was.fingerprint))
   dataset
 }
@@ -126,6 +167,8 @@ pub fn delete(edit state: State, viewer: Viewer, id: Str) {
 // A contouring goes with the last dataset that uses it. If its job is still waiting, that then
 // finds nothing to do.
 fn release_contouring(edit state: State, key: Key) {
+  claim if is_valid(old state) { is_valid(state) }
+
   if state.datasets.count_by(it => it.contouring, key) == 0 {
     prove every other: Key {
       if inside(state.datasets.row(other)) is some(kept) { (other.0, kept.fingerprint) != key }

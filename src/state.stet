@@ -206,8 +206,9 @@ fn dataset_rules(before: State, after: State, edit tx: Tx) {
     before.datasets.has(key) != after.datasets.has(key)
   })
 
-  has_readings = after.datasets.all_changes(before.datasets, (key, _, new_row) => {
-    after.readings.has(key) == (new_row is not none)
+  has_readings = after.datasets.all_changes(before.datasets, (key, old_row, new_row) => {
+    is_edit = old_row is not none and new_row is not none
+    is_edit or after.readings.has(key) == (new_row is not none)
   })
 
   kept_together =
