@@ -96,4 +96,4 @@ None.
 - A tablet's key ends when it's revoked, or when its maker stops being a lead of the team.
 - Limits: 20 teams founded by one member; 1,000 members, 100 keys, 10,000 datasets and 10,000,000
   readings in a team; 20 MB in a submission; 1,000 columns in a file; 200 bytes in a name. There's
-  no quota on nodes.
+  no quota on nodes. A change whose body is over 64 KiB gets 413, whatever is in it.

@@ -32,6 +32,11 @@ Sign up, found a team, upload a file, and download its grid and its net:
     curl -s -b /tmp/jar $dataset/grid.csv
     curl -s -b /tmp/jar "$dataset/net.svg?dots=1" > /tmp/net.svg
 
+If its net says "Coarse grid", or its name or kind is wrong, correct it. It keeps its link, and with a
+new kind or spacing, whatever needs its result gets 409 until it has been contoured again:
+
+    curl -s -b /tmp/jar -X PATCH $dataset --json '{"name": "North ridge", "spacing": 5}'
+
 Once you're in a team, you can also sign in and upload from a browser, at `/`. To set up a tablet,
 make it a key, which is shown only once:
 
@@ -53,7 +58,8 @@ make it a key, which is shown only once:
 | `POST /tablet/datasets` | The same from a tablet, as JSON with `readings` |
 | `GET /teams/:team/datasets` | Lists them, newest first. Pass `next` as `?from=` for the next page |
 | `GET`, `DELETE /teams/:team/datasets/:id` | One dataset, whose `status` is `queued`, `running` or `done` |
-| `GET …/:id/events` | Sends a `changed` event at once, and when the status changes |
+| `PATCH /teams/:team/datasets/:id` | Its submitter or a lead changes any of its `name`, `kind` and `spacing` |
+| `GET …/:id/events` | Sends a `changed` event at once, and when the status, name, kind or spacing changes |
 | `GET …/:id/result` | The parameters, the levels and the node counts |
 | `GET …/:id/grid.csv`, `levels.csv`, `readings.csv` | Spreadsheets |
 | `GET …/:id/compare/:other` | Two results of the same spacing, node by node, in counts and in sigmas |
@@ -102,20 +108,27 @@ point or has both ends on the rim.
 - Each of a picture's up to 41 bands gets a darker gray than the one below, and none gets white.
   Painting each band with its own gray is only tested.
 
+**Proved of a correction:** it gives its dataset the name, kind and spacing that were sent, keeps
+those that weren't, and changes no other dataset. If the kind and spacing stay, so does every status,
+finishing time and result. Apart from the store's own failures, it's refused just if the dataset
+isn't there or the member may not change it. Reading the request, and the events, are only tested.
+
 **Proved of every route and job,** including any that's added later:
 - A dataset's number of readings and its fingerprint are those of its saved readings, and a saved
   result was counted from readings that have the fingerprint that it's saved under.
 - So, unless two hashes collide, the result that's fetched for a dataset has its number of readings,
-  its spacing, every node of its grid, and the counts of its own readings. Where the grid puts its
-  nodes, and writing the result as JSON or CSV, are only tested.
-- Only a submission queues a job. It queues one if the team has no contouring with its fingerprint,
-  and none if one of the team's datasets has that fingerprint. The job waits in that team's line, and
-  nothing is counted outside a job. That the job names the right contouring, that the queue runs it,
-  and that a job left by a deleted dataset counts nothing twice, are only tested.
-- Datasets, their readings and finished results are never edited, and a result stays for as long as
-  a dataset uses it.
-- Only a lead changes who is in a team, though anyone may leave it. A dataset is removed only by one
-  of the team's leads, or by the member who submitted it. Who may manage keys is only tested.
+  its present spacing, every node of that grid, and the counts of its own readings as its present
+  kind. Where the grid puts its nodes, and writing the result as JSON or CSV, are only tested.
+- Only a submission or a correction queues a job. It queues one if the team has no contouring with
+  its fingerprint, and none if one of the team's datasets has that fingerprint. The job waits in that
+  team's line, and nothing is counted outside a job. That the job names the right contouring, that
+  the queue runs it, and that a job left by a deleted or changed dataset counts nothing twice, are
+  only tested.
+- A dataset's readings, its team, who submitted it and when are never edited. Nor is a finished
+  result, which stays for as long as a dataset uses it.
+- Only a lead changes who is in a team, though anyone may leave it. A dataset is changed or removed
+  only by one of the team's leads, or by the member who submitted it. Who may manage keys is only
+  tested.
 - A team is founded only once a code has been admitted in the same request, and changing a team's
   members never makes a new one. A server with a team code admits exactly that text, and one without
   admits anything. Reading the setting, and the `code` in a request, are only tested.
@@ -126,7 +139,7 @@ These take the store's word for its tables. What they say of datasets, contourin
 proved to be true of an empty store and to stay true. Nothing checks it of rows that an earlier
 release saved.
 
-**Proved of nine GETs of one dataset,** which are its details, the status behind `/events`, its
+**Proved of nine GETs of one dataset,** which are its details, what `/events` watches, its
 result, a comparison, the three spreadsheets, its lines and its picture, with any options: no reply or
 refusal depends on another team's datasets, readings, contourings or results, or on the team's own if
 the caller isn't in it. For `/view`, that's proved of fetching its one or two results, and the page
@@ -143,11 +156,14 @@ lead, a new contouring is queued and its team has a job, and the quotas hold.
   to six places.
 - That an accepted dataset is contoured through crashes, power losses and a full disk, that
   teammates who submit at once share a job, and that teams take turns.
+- That a correction is made whole or not at all through those failures, and that corrections which
+  race each other, a job or a deletion leave the right result. That watchers hear of each one, even
+  if it's changed straight back.
 - That the other routes, such as the list, the pages and an upload, show and change nothing of
   another team's. One scene is played with and without another team's dataset of the same readings,
   and every reply has to be the same.
-- That two teams' submissions and deletions, in generated orders, get the statuses, jobs and counts
-  that a plain list expects, and that a result goes with the last dataset that uses it.
+- That two teams' submissions, corrections and deletions, in generated orders, get the statuses, jobs
+  and counts that a plain list expects, and that a result goes with the last dataset that uses it.
 - Reading files, with generated separators, other columns, blank rows and ditto marks. That includes
   that each line of an accepted file gives its own reading.
 - That a short team code stops the server before it opens its data, and that the code is in no
@@ -158,8 +174,8 @@ lead, a new contouring is queued and its team has a job, and the quotas hold.
 - A picture's lines, shades, key, dots and captions, which are read back from the SVG. That odd names
   give well-formed XML is tried on the built server.
 - The downloads, the comparison and the pages.
-- The largest datasets, and that no large body or reply holds up other callers. Those run on the
-  built server, by test/largest.py, which needs Python 3.
+- The largest datasets, and that no large body, reply or correction holds up other callers. Those run
+  on the built server, by test/largest.py, which needs Python 3.
 
 `stet test` notes that the access test can't judge /events, /contours, grid.csv and levels.csv, whose
 bodies name no team. src/privacy.stet, src/secrecy.tests and src/drawing.tests cover those.
