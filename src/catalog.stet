@@ -62,7 +62,9 @@ pub fn correct(
   // It's made just if the dataset is there, and the viewer may change it.
   spec key = (viewer.team_id(), id)
   spec earlier = inside((old state).datasets.row(key))
-  claim if is_valid(old state) { succeeds == (earlier is some(found) and viewer.may_edit(found)) }
+  claim if is_valid(old state) {
+    succeeds == (earlier is some(found) and viewer.may_edit(found))
+  }
 
   // That dataset gets the values that were sent, and keeps the rest. No other changes.
   claim if succeeds { inside(state.datasets.row(key)) == some(result) }
