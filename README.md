@@ -88,66 +88,74 @@ point or has both ends on the rim.
 
 ## How it's checked
 
-**Proved,** for every size of dataset:
+The proofs stop short of HTTP. Signing in, reading a request or a setting, passing on the right
+caller and values, and writing a reply as JSON, CSV or a picture are only tested.
+
+**Proved of the counts and levels,** for every size of dataset:
 - The count that a uniform fabric expects in the circle is exactly three binomial standard
   deviations.
-- Every level of a result is a whole multiple of that deviation, and the levels are just those that
-  the highest count reaches. Both of these are about exact fractions. Sending them as decimals is
-  only tested.
-- Each reading adds one to a node or nothing, so no count is negative or over the number of readings.
+- Every level is a whole multiple of that deviation, and the levels are just those that the highest
+  count reaches. This rule and the first are about exact fractions, which are sent as decimals.
+- A reading adds at most one to each node, so no count is negative or over the number of readings.
 - An axis that's in the circle or on its edge is counted, with room for rounding of a part in 1e14 of
-  the hemisphere, and none is counted from more than a part in 1e11 outside it. That starts from the
-  axes as vectors. Turning angles into those is only tested.
-- Readings that plot as the same axes, in any order, have the same fingerprint at the same spacing.
-  A vertical or horizontal axis is the same however it's written. For any other readings or spacing,
-  different bytes are hashed. That the fingerprint is their whole SHA-256 is only tested.
-- The levels that are traced for a result are its own multiples of the interval and its own level 3,
-  and no others. The share of the way between two nodes at which a level falls is exact. Turning
-  those shares into points and lines is only tested.
-- No interval is accepted that has over 40 multiples on either net, and the default has at most 10.
-- Each of a picture's up to 41 bands gets a darker gray than the one below, and none gets white.
-  Painting each band with its own gray is only tested.
+  the hemisphere. None is counted from more than a part in 1e11 outside it. The trigonometry before
+  that step, and where the grid puts its nodes, are only tested.
+- Datasets are "the same" if they have the same spacing and plot as the same axes, in any order,
+  however a vertical or horizontal axis is written. Those get the same fingerprint, and any others
+  get a hash of different bytes. That the hash is their whole SHA-256 is only tested.
+- Looking up a dataset's result gives every node of the grid for its present spacing, with the counts
+  of its own readings as its present kind, unless two hashes collide. That each route shows the
+  result that it looked up is only tested.
 
-**Proved of a correction:** it gives its dataset the name, kind and spacing that were sent, keeps
-those that weren't, and changes no other dataset. If the kind and spacing stay, so does every status,
-finishing time and result. Apart from the store's own failures, it's refused just if the dataset
-isn't there or the member may not change it. Reading the request, and the events, are only tested.
+**Proved of a net:**
+- The levels that are traced are the result's own multiples of the interval, and its level 3 if it has
+  one. The share of the way between two nodes at which a level falls is exact. Turning those shares
+  into points and lines is only tested.
+- Choosing an interval refuses one that has over 40 multiples on either net, and the default has at
+  most 10.
+- Each of up to 41 bands gets a darker gray than the one below, and none gets white. Painting each
+  band with its own gray is only tested.
+
+**Proved of a correction:**
+- It gives its dataset the name, kind and spacing that were sent, keeps those that weren't, and
+  changes no other dataset.
+- If the kind and spacing stay, so does every status, finishing time and result.
+- A correction with good values is made just if the dataset is there and the member may change it.
+  That the checks on saving, such as a full quota, then let it through is only tested. So are its
+  events.
 
 **Proved of every route and job,** including any that's added later:
-- A dataset's number of readings and its fingerprint are those of its saved readings, and a saved
-  result was counted from readings that have the fingerprint that it's saved under.
-- So, unless two hashes collide, the result that's fetched for a dataset has its number of readings,
-  its present spacing, every node of that grid, and the counts of its own readings as its present
-  kind. Where the grid puts its nodes, and writing the result as JSON or CSV, are only tested.
-- Only a submission or a correction queues a job. It queues one if the team has no contouring with
-  its fingerprint, and none if one of the team's datasets has that fingerprint. The job waits in that
-  team's line, and nothing is counted outside a job. That the job names the right contouring, that
-  the queue runs it, and that a job left by a deleted or changed dataset counts nothing twice, are
-  only tested.
-- A dataset's readings, its team, who submitted it and when are never edited. Nor is a finished
-  result, which stays for as long as a dataset uses it.
-- Only a lead changes who is in a team, though anyone may leave it. A dataset is changed or removed
-  only by one of the team's leads, or by the member who submitted it. Who may manage keys is only
-  tested.
-- A team is founded only once a code has been admitted in the same request, and changing a team's
-  members never makes a new one. A server with a team code admits exactly that text, and one without
-  admits anything. Reading the setting, and the `code` in a request, are only tested.
-- A team's datasets, readings and results can be opened only for someone whose membership has been
-  looked up, or for a contouring job. Signing in is only tested.
+- A dataset's number of readings and its fingerprint are those of its saved readings. A saved result
+  was counted from readings that have the fingerprint that it's saved under.
+- Only a submission or a correction queues a job, which waits in its own team's line. It queues one
+  if the team has no such result, finished or on its way, and none if the team already has the same
+  dataset. Nothing is counted outside a job. That the job is for the right readings, that it runs,
+  and that one left by a deleted or changed dataset counts nothing twice, are only tested.
+- A dataset's readings, its team, its submitter and its time of submission are never edited. Nor is a
+  finished result, which stays for as long as a dataset uses it.
+- A dataset is changed or removed only by its submitter or one of the team's leads. That the right
+  submitter and time are recorded in the first place is only tested.
+- Only a lead changes who is in a team, apart from members who take themselves out. Who may manage
+  keys is only tested.
+- A team's datasets, readings and results can be opened only for one of its members, or for a
+  contouring job.
 
-These take the store's word for its tables. What they say of datasets, contourings and results is
-proved to be true of an empty store and to stay true. Nothing checks it of rows that an earlier
-release saved.
+These rules trust the store to keep what it's given. They're proved to hold of an empty store and
+after each change, so nothing checks them of data that an earlier release saved.
 
-**Proved of nine GETs of one dataset,** which are its details, what `/events` watches, its
-result, a comparison, the three spreadsheets, its lines and its picture, with any options: no reply or
-refusal depends on another team's datasets, readings, contourings or results, or on the team's own if
-the caller isn't in it. For `/view`, that's proved of fetching its one or two results, and the page
-itself is only tested. So is that each handler passes on the real caller and path. It says nothing of
-timing, and teams share the workers, so how long a dataset takes can show that others are busy.
+**Proved of the team code:** a server that has one admits exactly that text, and one without admits
+anything. Founding a team needs a code to have been admitted in the same request, and changing a
+team's members never makes a new team. No proof stops later code from adding a team in another way.
+
+**Proved of privacy:** what you're sent about a dataset, or how you're refused, doesn't depend on the
+datasets, readings, statuses or results of any other team. If you aren't in its team, it doesn't
+depend on that team's either. This covers its details, what `/events` watches, its result, a
+comparison, the three spreadsheets, its lines and its picture, with any options. For `/view`, it
+covers only fetching the one or two results. It says nothing of timing: teams share the workers, so
+how long a dataset takes can show that others are busy.
 
 **Checked as it runs,** at every change: only a team or its tablets add its datasets, a team has a
-lead, a new contouring is queued and its team has a job, and the quotas hold.
+lead, a team has a job whenever it asks for a new result, and the quotas hold.
 
 **Only tested:**
 - The trigonometry and the grid, against a plain model. That includes counting a reading on the edge,
