@@ -40,3 +40,46 @@ The pictures were parsed, and not looked at.
   a different file, which isn't saved. A tablet gets `key_reused` for that.
 - A malformed query, such as `net.svg?dots=1&dots=1` or `datasets?limit=0`, gets 400 even from someone
   outside the team, where NOTES.md would suggest 404.
+
+## 2027-01-07, at d77de0d
+**One minor bug, which loses no data.** This review looked where the one above didn't, on the built
+server:
+- Pictures, painted by a small script and looked at: clusters, a cone, a girdle, the rim and a key of
+  40 levels. In 150 generated nets, the shade at each of 21,243 nodes matched the key.
+- The pages, with a browser's headers but no real browser: signing in, the forms, requests from
+  another site, and the file names of downloads. Also 18 more odd files.
+- Data saved by 94d018e and c9b33ce, each stopped and killed with jobs waiting. It opened, finished and
+  took corrections, and sessions, keys and retries still worked. Those releases then refuse it.
+- `/events` through a removal, a deletion, signing out and a shutdown. A key revoked in the middle of
+  a submission, 20 copies of one retry at once, two leads leaving at once, and a 70-second upload.
+- The quotas of datasets, keys and teams. 10,000 datasets and 15,000 corrections, sent behind large
+  jobs, all finished in 30 s. One job finished through eight kills.
+- Writes that fail for lack of room: uploads got 507, and those accepted finished once there was room.
+  A flipped bit in a table gave 500 for one download, and no wrong one. A cut or missing table is refused.
+- Up to 40 of each of the largest replies at once, which held up another team for 0.04 s at most.
+
+### Bugs
+1. **A retry of `POST /teams` is refused if its sender has just been added to another team.**
+   - Input: Ann sends `POST /teams` with `{"name": "Moine"}` and `Idempotency-Key: k1`, and gets 201.
+     Xan, who leads an unrelated team, sends `PUT /teams/:his/members/:ann` with `{"role": "member"}`.
+     Ann sends her request again.
+   - Right answer: 201 with the same team, as she gets without Xan's step. NOTES.md says that for a day
+     "a retry gets the same team", and Ann has lost no rights.
+   - What it did: 409 `already_done`, with no id. No second team is made, and `GET /teams` has hers.
+
+### For the owner to decide
+1. **Should the pages have a way to sign out, and show refusals?** A session lasts 30 days and no page
+   ends it, which matters on a shared laptop. A wrong password or a bad row shows bare JSON. So does a
+   teammate's link to a net when you're signed out, with no way to the sign-in form.
+2. **Should README.md name `STET_MEMORY` and `HOSTS`?** The first sets the memory limit that question 5
+   above needed. At `512M`, 64 teams uploading 19 MB each at once peaked at 366 MB, and one got 500
+   `unsure`. Eight 19 MB pictures at once were all drawn, but of 40, 39 got 500 or 503. Without
+   `HOSTS`, a request to a name such as contours.example.org gets 421.
+3. **Should a lone CR between quotes refuse a file?** Elsewhere it does. Under `dip_direction,dip,note`,
+   the rows `120,30,"` CR `130,40,"` LF are accepted as one reading, so 130/40 is dropped with no warning.
+   That takes ditto marks and mixed line endings, and NOTES.md doesn't count a CR as ending a line.
+
+### Noticed
+- After signing out, an open `/events` went on for 26 s, and can send `changed` meanwhile. It ends at
+  once for someone who's removed from the team.
+- Account names may look alike, as `ann` does with a Latin and a Cyrillic `a`.
