@@ -116,6 +116,27 @@ test "a file with ditto marks is refused, and adds no dataset" with scenarios {
   })
 }
 
+test "a lone CR refuses a file even between quotes, and CR LF doesn't" with scenarios {
+  with_server(() => {
+    ann = sign_up("ann")
+    team = found_team(ann)
+    for file in [
+      "dip_direction,note,dip\n120,\",30\r130,\",40\n",
+      "dip_direction,dip,note\n120,30,\"\r130,40,\"\n",
+      "dip_direction,dip,note\n120,30,\"a\rb\"\n",
+    ] {
+      reply = upload(ann, team, file)
+      expect reply.status() == 400 and reply.text_at("message").contains("line 2")
+    }
+
+    expect ann.get("{team}/datasets").int_at("datasets.size") == 0
+
+    accepted = upload(ann, team, "dip_direction,dip,note\r\n120,30,\"a, b\"\r\n130,40,x\n")
+    expect ann.get("{path_of(team, accepted)}/readings.csv").body.lines()
+      == ["dip_direction,dip", "120,30", "130,40"]
+  })
+}
+
 test "an upload is queued at once, and contoured in the background" with scenarios {
   with_server(() => {
     ann = sign_up("ann")
