@@ -180,13 +180,20 @@ table Note.text(self) -> Str {
   :closing      => `lines"`
 }
 
+// An editor starts a new row after any of these.
+table Ending | text: Str {
+  lf         | "\n"
+  cr_lf      | "\r\n"
+  cr         | "\r"
+}
+
 // A line with three columns of notes, which are before, between and after its angles.
-data Notes { cells: [Note; 3], ends_in_cr_lf: Bool }
+data Notes { cells: [Note; 3], ending: Ending }
 
 fn Notes.line(self, mark: Mark, dip_direction: Str, dip: Str) -> Text {
   [before, between, after] = @cells
   cells: List<Text> = [before.text(), dip_direction, between.text(), dip, after.text()]
-  cells.join("{Char(mark.separator())}") + if @ends_in_cr_lf { "\r\n" } else { "\n" }
+  cells.join("{Char(mark.separator())}") + @ending.text
 }
 
 fn notebook(mark: Mark, header: Notes, rows: [(Reading, Notes)]) -> Text {
@@ -196,9 +203,9 @@ fn notebook(mark: Mark, header: Notes, rows: [(Reading, Notes)]) -> Text {
   header.line(mark, "dip_direction", "dip") + lines.join("")
 }
 
-const plain_notes = Notes { cells: [:word; 3], ends_in_cr_lf: false }
+const plain_notes = Notes { cells: [:word; 3], ending: :lf }
 
-test "an accepted file has each line's own reading, whatever its notes" (
+test "an accepted file has each line's own reading, whatever its notes and its ending" (
   mark: Mark,
   rows: List<(Reading, Notes)>,
 ) {
@@ -210,7 +217,9 @@ test "an accepted file has each line's own reading, whatever its notes" (
   expect readings == rows.map(row => row.0)
 }
 
-type GoodNotes = Notes where it.cells.all(note => note is :word | :quoted | :quoted_ditto)
+type GoodNotes = Notes
+  where it.ending is not :cr, it.cells.all(note => note is :word | :quoted | :quoted_ditto)
+
 type NoteColumn = Int where 0 <= it < 3
 
 test "the first line that leaves a quote open is named, whatever comes after it" (
@@ -227,6 +236,34 @@ test "the first line that leaves a quote open is named, whatever comes after it"
   expect refusal(notebook(mark, open, below)) == spanning_refusal(1)
   expect refusal(notebook(mark, plain_notes, good + [(two_beds[0], open)] + below))
     == spanning_refusal(above.size + 2)
+}
+
+type FewGoodRows = List<(Reading, GoodNotes)> where it.size <= 3
+
+test "a CR anywhere in a good file, unless it's just before an LF, has its line named" (
+  mark: Mark,
+  blank: Blank?,
+  header: GoodNotes,
+  rows: FewGoodRows,
+) {
+  layout = Layout { mark, has_decimal_comma: false, before: [], after: [] }
+  var file = blank.map(kind => layout.blank_row(kind)) else ""
+  var good = List<(Reading, Notes)>()
+  for (reading, notes) in rows { good.push((reading, notes)) }
+  file.add(notebook(mark, header, good))
+  expect parse(file, :bedding) == rows.map(row => row.0)
+
+  for at in 0..=file.size {
+    (above, below) = (file[..at], file[at..])
+    if below.starts_with("\n") and not above.ends_with("\r") { continue }
+    message = refusal("{above}\r{below}")
+    expect "{message} ".contains("line {above.count("\n") + 1} ")
+  }
+}
+
+test "a bad line above a lone CR is the one that's named" {
+  file = "dip_direction,dip,notes\n120,95,x\n121,31,{each("a\rb", "\"a\rb\"")}\n"
+  expect refusal(file) == "line 2 needs a dip direction of 0 to 360 and a dip of 0 to 90"
 }
 
 test "a wrong guess at the separator neither hides an open heading nor invents one" {
