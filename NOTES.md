@@ -15,8 +15,8 @@ None.
    uploads don't starve it.
 6. Only my team sees or changes our datasets, or sees our nets. Our tablets can add datasets, and do
    nothing else.
-7. An accepted file gives exactly one reading for each line below the header, apart from blank rows,
-   and both angles come from that line.
+7. However its rows end, in LF, CR LF or CR, an accepted file gives exactly one reading for each row
+   below the header, apart from blank rows, and both angles come from that row.
 8. When the server has a team code, no team is founded without it. The code is never in a reply, a
    log line or the stored data.
 9. Apart from rounding to six places, every node that reaches a drawn level is within or on that
@@ -37,7 +37,9 @@ None.
 - Cells may be separated by commas, semicolons, tabs or bars, and may have a decimal comma. One bad
   row refuses the whole file, and the reply names the first bad line.
 - Even in a column that's ignored, a row is bad if it lacks a cell, or has a quote that CSV doesn't
-  allow, as in `6" bed`. Lines end in LF or CR LF.
+  allow, as in `6" bed`.
+- Lines end in LF or CR LF, and are counted by LF. One that has any other CR is bad, even if that's
+  between quotes.
 - A row of ditto marks between tabs isn't blank, and is refused. So is an empty row in which a cell
   really is a tab.
 - A tablet's readings have just `dip_direction` and `dip`, even for fold axes. Any other field

@@ -73,7 +73,7 @@ degrees. A file is CSV with `dip_direction` and `dip` columns, and up to 100,000
 
 Every row of a file is one line. A quoted cell that isn't closed on the line where it opens refuses
 the whole file with 400, and the message names that line. So take out any ditto mark ("), and any
-line break in a note.
+line break in a note. A CR with no LF after it refuses the file too, wherever it is.
 
 The circle shrinks as a dataset grows, and a reading can fall between the circles of a coarse grid.
 So keep the spacing under the result's `radius_degrees`, which is 14 for 300 readings and 2.4 for
@@ -172,8 +172,8 @@ lead, a team has a job whenever it asks for a new result, and the quotas hold.
   and every reply has to be the same.
 - That two teams' submissions, corrections and deletions, in generated orders, get the statuses, jobs
   and counts that a plain list expects, and that a result goes with the last dataset that uses it.
-- Reading files, with generated separators, other columns, blank rows and ditto marks. That includes
-  that each line of an accepted file gives its own reading.
+- Reading files, with generated separators, other columns, blank rows, ditto marks and CRs. That
+  includes that each row of an accepted file gives its own reading, however it ends.
 - That a short team code stops the server before it opens its data, and that the code is in no
   reply, log line or stored file. test/team_code.py also tries that on the built server.
 - That just the nodes that reach a level are within or on its outline, that lines don't cross, and

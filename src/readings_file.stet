@@ -46,13 +46,14 @@ data Sheet {
 const separators: List<csv.Separator> = [',', ';', '\t', '|']
 
 // Commas in other columns can mislead the guess, so a separator that gives both headings overrules
-// one that doesn't. So does one that finds an open quote, which the others take for a stray one.
+// one that doesn't. So does one that finds an open quote, which the others take for a stray one, or
+// a lone CR, which the others may not read as far as.
 fn find_sheet(text: Str, kind: Kind) -> Sheet {
   (guess, lines) = (csv.guess_separator(text), through_open_quote(text))
   open_sheet(lines, guess, kind) catch refusal {
     for separator in separators.filter(other => other != guess) {
       return open_sheet(lines, separator, kind) catch other {
-        if other is csv.ParseError { kind: :unclosed_quote, .. } { fail other }
+        if other is csv.ParseError { kind: :unclosed_quote | :bare_cr, .. } { fail other }
         continue
       }
     }
@@ -62,13 +63,13 @@ fn find_sheet(text: Str, kind: Kind) -> Sheet {
 }
 
 // Every row is one line, but the CSV reader would let a ditto mark open a cell that runs on to the
-// next one. So the text ends with the first line that has an odd number of quotes, which the reader
-// then refuses, unless an earlier line is bad.
+// next one. So the text ends at the first LF or CR that's inside quotes, and the reader then
+// refuses that line, unless an earlier one is bad. Outside quotes, it refuses a lone CR by itself.
 fn through_open_quote(text: Str) -> Str {
   var is_open = false
   for at, byte in text.bytes {
     if byte == '"' { is_open = not is_open }
-    if byte == '\n' and is_open { return text[..at + 1] }
+    if is_open and byte is '\n' | '\r' { return text[..at + 1] }
   }
 
   text

@@ -272,6 +272,16 @@ test "a wrong guess at the separator neither hides an open heading nor invents o
   expect parse("{header}\"\n{rows}", :bedding) == two_beds
 }
 
+test "a wrong guess at the separator doesn't blame a blank row for a lone CR below it" {
+  note = Note.quoted.text()
+  file = each(
+    "|\ndip_direction\r|dip|a, b, c\n1|2|a, b, c\n",
+    "\"\"|\" \"\n\"\"\r\"\"|dip_direction|{note}|dip|\"\"\"\"\r\ngrit|0|grit|0|{note}\r\n",
+  )
+
+  expect refusal(file) == "a CR isn't followed by an LF, on line 2"
+}
+
 test "a row of ditto marks between tabs isn't taken for a blank one" {
   file = "dip_direction\tdip\n120\t30\n\"\t\"\n300\t10\n"
   expect refusal(file) == "line 3 doesn't have a cell for each heading"
