@@ -35,15 +35,17 @@ pub fn upload(
   name: Str? = none,
 ) -> Reply {
   usual_name = "{member.name}'s outcrop"
-  form = multipart.encode([
+  post_form(member, team, [
     :field("name", name else usual_name),
     :field("kind", kind),
     :field("spacing", spacing),
     :file("file", "outcrop.csv", "text/csv", file),
-  ]) catch _ {
-    panic("these parts can be encoded")
-  }
+  ])
+}
 
+// Each form gets a boundary of its own.
+pub fn post_form(member: TestClient, team: Str, parts: [multipart.Part]) -> Reply {
+  form = multipart.encode(parts) catch _ { panic("these parts can be encoded") }
   member.with_header("content-type", form.content_type)
     .call_with_bytes("POST", "{team}/datasets", form.body)
 }
