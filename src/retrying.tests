@@ -1,6 +1,6 @@
 // Scenes in which requests are sent again under an idempotency key.
 import tasks
-import server/scenarios { Reply, TestClient, kill, start, wait }
+import server/scenarios { Reply, TestClient, kill, power_loss, start, wait }
 import ./clients { add_member, found_team, path_of, post_form, sign_up, upload }
 import ./main
 
@@ -79,5 +79,107 @@ test "a refused upload leaves its key, and ten at once under it add one dataset"
 
     for _ in 0..2 { expect upload_row(ann, team, "120,35").status() == 201 }
     expect dataset_count(ann, team) == 3
+  })
+}
+
+// Each differs from the first in one way. Some have its readings, or its counts.
+table Upload | team: Int | title: Str | kind: Str | spacing: Str | rows: Str {
+  monday     | 0         | "Mon"      | "bedding" | "90"         | "120,30 10,80"
+  elsewhere  | 1         | "Mon"      | "bedding" | "90"         | "120,30 10,80"
+  renamed    | 0         | "Tue"      | "bedding" | "90"         | "120,30 10,80"
+  joints     | 0         | "Mon"      | "joint"   | "90"         | "120,30 10,80"
+  finer      | 0         | "Mon"      | "bedding" | "45"         | "120,30 10,80"
+  reordered  | 0         | "Mon"      | "bedding" | "90"         | "10,80 120,30"
+  respelled  | 0         | "Mon"      | "bedding" | "90"         | "120,30.0 10,80"
+  tuesday    | 0         | "Mon"      | "bedding" | "90"         | "120,30 10,81"
+  bad        | 0         | "Mon"      | "bedding" | "90"         | "120,30 10,95"
+}
+
+type OneOfTwo = Int where 0 <= it <= 1
+data Sending { member: OneOfTwo, key: OneOfTwo?, upload: Upload }
+
+// `resend` picks one of the earlier sendings.
+type Step = send(Sending) | resend(u8) | lose_power | wait_13_hours
+type Steps = List<Step> where it.size <= 12
+
+data Saved { sending: Sending, reply: Text, hour: Int }
+
+fn play(steps: [Step]) {
+  with_server(() => {
+    people = [sign_up("ann"), sign_up("bob")]
+    teams = [found_team(people[0]), found_team(people[0])]
+    for team in teams { _ = add_member(people[0], team, people[1]) }
+    var sent = List<Sending>(), saved = List<Saved>(), hour = 0
+    for step in steps {
+      sending = match step {
+        :send(new) => new
+        :resend(pick) => if sent.is_empty() { continue } else { sent[Int(pick) % sent.size] }
+        :lose_power => {
+          power_loss()
+          start([])
+          continue
+        }
+        :wait_13_hours => {
+          wait(13h)
+          hour += 13
+          continue
+        }
+      }
+
+      sent.push(sending)
+      (member, form) = (people[sending.member], sending.upload)
+      client = if sending.key is some(key) { under("u{key}", member) } else { member }
+      file = "dip_direction,dip\n{form.rows.replace(" ", "\n")}"
+      reply = upload(client, teams[form.team], file, form.spacing, form.kind, form.title)
+
+      earlier = saved.first_where(it => {
+        sending.key is not none
+          and (it.sending.member, it.sending.key) == (sending.member, sending.key)
+          and hour - it.hour < 24
+      })
+
+      if form is :bad {
+        expect reply.status() == 400
+      } else if earlier is some(first) and first.sending == sending {
+        expect reply.status() == 201 and reply.body == first.reply
+      } else if earlier is not none {
+        expect is_conflict(reply, "key_reused")
+      } else {
+        expect reply.status() == 201 and not saved.any(it => it.reply.contains(reply.text_at("id")))
+        readings = member.get("{path_of(teams[form.team], reply)}/readings.csv").body
+        expect readings.lines() == file.replace(".0", "").lines()
+        saved.push(Saved { sending, reply: reply.body, hour })
+      }
+
+      for i, team in teams {
+        expect dataset_count(member, team) == saved.count(it => it.sending.upload.team == i)
+      }
+    }
+  })
+}
+
+test "uploads in any order are saved, repeated or refused as a plain list expects" (steps: Steps) {
+  play(steps)
+}
+
+test "a key is for just one upload, until a day has passed" {
+  monday = Sending { member: 0, key: 0, upload: :monday }
+  var steps: List<Step> = [:send(monday), :wait_13_hours]
+  for other in Upload.all { steps.push(:send(Sending { ..monday, upload: other })) }
+  play(steps + [:wait_13_hours, :send(Sending { ..monday, upload: :tuesday }), :send(monday)])
+}
+
+// Each run has a different crash, power loss, full disk, failed sync or lost reply.
+test "whatever fails, a retry of an upload ends with one dataset, and has its id" {
+  set_time_limit(5m)
+  with_server(() => {
+    ann = sign_up("ann")
+    team = found_team(ann)
+    script = under("u1", ann)
+    first = simulate(() => upload_row(script, team, "120,30", spacing: "90"))
+    retry = upload_row(script, team, "120,30", spacing: "90")
+    expect retry.status() == 201 and dataset_count(ann, team) == 1
+    expect ann.get(path_of(team, retry)).status() == 200
+    if first.end is :status(201) { expect retry.body == first.body }
   })
 }
