@@ -25,6 +25,8 @@ None.
 11. A change never alters a dataset's readings, its team, who submitted it or when.
 12. A dataset never shows counts, lines or a picture for a kind or spacing that it no longer has.
 13. Only its submitter or one of the team's leads changes a dataset.
+14. An upload is answered as a success only if those readings were saved, and a retry never adds a
+    second dataset.
 
 ## Other rules
 - Angles are rounded to a millionth of a degree as they come in, and a dip direction of 360 is 0.
@@ -93,6 +95,12 @@ None.
   one. A `code` that isn't text is a wrong one. With no team code, any `code` is ignored.
 - If `POST /teams` has an `Idempotency-Key`, a hash of the whole request, which covers the code, is
   kept for a day, so that a retry gets the same team.
+- Under an `Idempotency-Key`, an upload's caller and form are checked first, as a tablet's are, so a
+  bad one gets 404 or 400 even if the key has been used. File contents are compared byte for byte.
+- A retry of an upload gets the first reply even if its dataset has since been changed or deleted.
+  Whether it gets that as JSON or is sent on to the team's page goes by its own `Accept`.
+- An upload under a key that an earlier release's upload used gets 409 `already_done` for the rest of
+  that key's day, since nothing was kept to compare it with.
 - A lead may add someone to a team without their consent. Anyone may leave one, except its last
   lead. Accounts and teams can't be deleted.
 - A tablet's key ends when it's revoked, or when its maker stops being a lead of the team.

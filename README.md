@@ -75,6 +75,10 @@ Every row of a file is one line. A quoted cell that isn't closed on the line whe
 the whole file with 400, and the message names that line. So take out any ditto mark ("), and any
 line break in a note. A CR with no LF after it refuses the file too, wherever it is.
 
+To retry an upload safely, send it with an `Idempotency-Key`. For a day, your upload with the same
+key, team, name, kind, spacing and file contents gets the first reply, and adds nothing. Any other
+upload of yours under that key gets 409 `key_reused`. One that's refused doesn't use up its key.
+
 The circle shrinks as a dataset grows, and a reading can fall between the circles of a coarse grid.
 So keep the spacing under the result's `radius_degrees`, which is 14 for 300 readings and 2.4 for
 10,000.
@@ -155,7 +159,8 @@ covers only fetching the one or two results. It says nothing of timing: teams sh
 how long a dataset takes can show that others are busy.
 
 **Checked as it runs,** at every change: only a team or its tablets add its datasets, a team has a
-lead, a team has a job whenever it asks for a new result, and the quotas hold.
+lead, a team has a job whenever it asks for a new result, the reply for an upload's retries is
+saved only along with a new dataset, and the quotas hold.
 
 **Only tested:**
 - The trigonometry and the grid, against a plain model. That includes counting a reading on the edge,
@@ -164,6 +169,8 @@ lead, a team has a job whenever it asks for a new result, and the quotas hold.
   to six places.
 - That an accepted dataset is contoured through crashes, power losses and a full disk, that
   teammates who submit at once share a job, and that teams take turns.
+- That uploads and their retries are saved once, repeated or refused as a plain list expects: in
+  generated orders, ten at once, and through those failures.
 - That a correction is made whole or not at all through those failures, and that corrections which
   race each other, a job or a deletion leave the right result. That watchers hear of each one, even
   if it's changed straight back.

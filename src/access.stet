@@ -17,8 +17,8 @@ import ./team_code { TeamCode }
 import ./validity { inside, is_own_result, is_valid }
 import ./workers { Ticket }
 
-// A member of a team. The fields are private, so that handlers can't read a row themselves.
-pub check Viewer { reader: Reader, user_id: Text, role: Role }
+// A member of a team. Its reader is private, so that handlers can't read a row themselves.
+pub check Viewer { reader: Reader, pub readonly user_id: Text, role: Role }
 
 // Someone else's team gets 404, as if it didn't exist.
 pub fn viewer_for(state: State, caller: http.SignedIn<Text>, team_id: Str) -> Viewer {

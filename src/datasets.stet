@@ -13,6 +13,7 @@ import ./grid { Spacing }
 import ./orientation { Kind }
 import ./pages
 import ./readings_file
+import ./receipts { Attempt }
 import ./state { State, database }
 import ./team { Name }
 
@@ -74,21 +75,28 @@ fn upload(
 ) -> Response {
   // Outsiders are turned away before any work is done on their file.
   _ = access.viewer_for(database.state(), caller, team)
-  submission = request.compute(() => read_form(body.read()))
+  key = request.header("idempotency-key")
+  (submission, attempt) = request.compute(() => read_form(body.read(), key))
   wants_page = pages.is_wanted_by(request)
-  database.write(request, caller, (state, tx) => {
-    (id, dataset) = catalog.submit(
-      edit state,
-      edit tx,
-      access.writer_for(state, tx, team).submitter(),
-      submission,
-    )
-    if wants_page { return http.redirect("/teams/{team}/upload") }
-    http.json_of(201, view(state, team, id, dataset))
-  })
+  reply = database.write(request, caller, (state, tx) => {
+    viewer = access.writer_for(state, tx, team)
+    (id, dataset) = catalog.submit(edit state, edit tx, viewer.submitter(), submission)
+    details = json.encode(view(state, team, id, dataset))
+    if attempt is some(keyed) { receipts.keep(edit state, tx, viewer, keyed, details) }
+    http.json(201, details)
+  }) catch refusal {
+    if http.refusal_of(refusal) is not some(:already_done) { fail refusal }
+    first = database.read(request, state => {
+      receipts.first_reply(state, access.viewer_for(state, caller, team), try attempt)
+    })
+
+    http.json(201, first else fail refusal).as_repeat()
+  }
+
+  if wants_page { http.redirect("/teams/{team}/upload") } else { reply }
 }
 
-fn read_form(form: multipart.Form) -> Submission {
+fn read_form(form: multipart.Form, key: Str?) -> (Submission, Attempt?) {
   name = error.check_field("name", Name.of(field(form, "name")), "must have 1 to 200 bytes")
   kind = error.check_field(
     "kind",
@@ -101,7 +109,9 @@ fn read_form(form: multipart.Form) -> Submission {
     "must be a whole number from 1 to 90",
   )
   file = error.check_field("file", form.file("file"), "is needed")
-  Submission(name, kind, spacing, readings_file.parse(file.content, kind))
+  submission = Submission(name, kind, spacing, readings_file.parse(file.content, kind))
+  attempt = key.map(sent => Attempt(sent, submission, file.content))
+  (submission, attempt)
 }
 
 fn field(form: multipart.Form, name: Str) -> Str {

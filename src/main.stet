@@ -19,6 +19,7 @@ import ./kamb
 import ./nets
 import ./pages
 import ./privacy
+import ./receipts
 import ./results
 import ./state { database }
 import ./tablets
@@ -61,6 +62,7 @@ fn add_routes(edit router: http.Router<Text>) {
   tablets.add_routes(edit router)
   pages.add_routes(edit router)
   workers.start(edit router)
+  receipts.start_expiring(edit router)
   router.health("/healthz", () => true)
 }
 
@@ -77,8 +79,11 @@ fn main() {
   team_code = TeamCode.from_settings()
   http_config = http.Config { max_body: 65_536, logged_params: ["team", "id"] }
 
-  // A session is a cookie, so that a browser can post the upload form and follow download links.
-  store_options = saved_state.Options { members: members.Options { token_transport: :cookie } }
+  store_options = saved_state.Options {
+    // A session is a cookie, so that a browser can post the upload form and follow download links.
+    members: members.Options { token_transport: :cookie },
+    idempotency_key_ttl: receipts.key_lifetime,
+  }
 
   // Check the settings first, since opening the data may upgrade it, and that can't be undone.
   http_config.validate(host)

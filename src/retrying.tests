@@ -82,6 +82,35 @@ test "a refused upload leaves its key, and ten at once under it add one dataset"
   })
 }
 
+test "a retry is sent on to the team's page just if it prefers HTML" {
+  with_server(() => {
+    ann = sign_up("ann")
+    team = found_team(ann)
+    script = under("u1", ann)
+    for _ in 0..2 {
+      posted = upload_row(script.with_header("accept", "text/html"), team, "120,30")
+      expect posted.status() == 303 and posted.header("location") == "{team}/upload"
+    }
+
+    expect upload_row(script, team, "120,30").status() == 201 and dataset_count(ann, team) == 1
+  })
+}
+
+test "a retry doesn't bring back a deleted dataset, until its day is over" {
+  with_server(() => {
+    ann = sign_up("ann")
+    team = found_team(ann)
+    first = upload_row(under("u1", ann), team, "120,30")
+    expect ann.delete(path_of(team, first)).status() == 204
+
+    wait(24h - 1m)
+    expect upload_row(under("u1", ann), team, "120,30").body == first.body
+    expect dataset_count(ann, team) == 0
+    wait(2m)
+    expect upload_row(under("u1", ann), team, "120,30").text_at("id") != first.text_at("id")
+  })
+}
+
 // Each differs from the first in one way. Some have its readings, or its counts.
 table Upload | team: Int | title: Str | kind: Str | spacing: Str | rows: Str {
   monday     | 0         | "Mon"      | "bedding" | "90"         | "120,30 10,80"

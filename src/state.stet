@@ -8,6 +8,7 @@ import ./access { Founder, Viewer }
 import ./contours { Contours }
 import ./dataset { Dataset, Progress }
 import ./orientation { Reading }
+import ./receipts { Receipt, ReceiptIndexes, ReceiptKey }
 import ./team { Role, Team }
 import ./validity { inside, is_valid }
 import ./workers { Contourings }
@@ -46,6 +47,8 @@ pub type State {
   pub readings: store.Table<Key, Private<List<Reading>>, store.OnDisk> = store.Table(),
   pub contourings: store.Table<Key, Progress> = store.Table(),
   pub results: store.Table<Key, Private<Contours>, store.OnDisk> = store.Table(),
+  pub receipts: store.Table<ReceiptKey, Private<Receipt>, store.OnDisk, ReceiptIndexes> =
+    store.Table(),
 }
 
 pub State is store.Tables
@@ -114,11 +117,12 @@ pub State is saved_state.Stored {
   // saved.
   fn rules(before: State, after: State, edit tx: Tx) {
     // A new table won't compile until it's listed here.
-    State { teams: _, datasets: _, readings: _, contourings: _, results: _ } = after
+    State { teams: _, datasets: _, readings: _, contourings: _, results: _, receipts: _ } = after
 
     team_rules(before, after, edit tx)
     dataset_rules(before, after, edit tx)
     contouring_rules(before, after, edit tx)
+    receipt_rules(before, after, edit tx)
 
     // This never runs. It's proved of every route and job.
     if not tx.skips_proof {
@@ -262,4 +266,14 @@ fn contouring_rules(before: State, after: State, edit tx: Tx) {
 
   kept_fixed = tx.keeps_rule("a result belongs to its team, and is never edited", is_fixed)
   proved require kept_fixed
+}
+
+fn receipt_rules(before: State, after: State, edit tx: Tx) {
+  with_upload = after.receipts.all_changes(before.receipts, ((user_id, _), _, new_row) => {
+    team_id = new_row?.owner else return true
+    user_id == tx.user_id
+      and after.datasets.count_under(team_id) > before.datasets.count_under(team_id)
+  })
+
+  tx.guard_rule("a receipt is its uploader's, and is saved with a new dataset", with_upload)
 }

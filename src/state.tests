@@ -151,3 +151,20 @@ test "a new contouring is queued, with a job" {
   expect not is_allowed("bo", state => add_new_dataset(edit state, :queued), job_for: "u")
   expect not is_allowed("bo", state => add_new_dataset(edit state, :running), job_for: "t")
 }
+
+fn add_receipt(edit state: State, user_id: Str, owner: Str = "t") {
+  receipt = Receipt { digest: "", reply: "", expires_at: Moment.epoch() }
+  state.receipts.put((user_id, "k"), Private(owner, receipt))
+}
+
+fn add_upload(edit state: State, user_id: Str, owner: Str = "t") {
+  add_dataset(edit state, "e")
+  add_receipt(edit state, user_id, owner)
+}
+
+test "a receipt is its uploader's, and is saved with a new dataset" {
+  expect is_allowed("bo", state => add_upload(edit state, "bo"))
+  expect not is_allowed("bo", state => add_upload(edit state, "ann"))
+  expect not is_allowed("bo", state => add_upload(edit state, "bo", owner: "u"))
+  expect not is_allowed("bo", state => add_receipt(edit state, "bo"))
+}
