@@ -1,6 +1,6 @@
 // Scenes in a browser: signing out, and the pages that show refusals.
-import server/scenarios { BrowserClient, Reply, TestClient, anonymous, as_user }
-import ./clients { contoured, found_team, sign_up, three_beds, upload }
+import server/scenarios { BrowserClient, Reply, TestClient, anonymous, as_user, set_disk_fault }
+import ./clients { contoured, found_team, id_of, sign_up, three_beds, upload }
 import ./main
 
 with scenarios
@@ -67,5 +67,73 @@ test "a browser's mistakes get pages, and an outsider's says nothing of the team
     (bob, made_up) = (sign_up("bob"), "0".repeat(32))
     expect refused(bob, 404, it => it.get("{dataset}/view")).body
       == refused(bob, 404, it => it.get("/teams/{made_up}/datasets/{made_up}/view")).body
+  })
+}
+
+fn links_in(page: Str) -> List<Text> {
+  page.replace("'", "\"")
+    .split_text(`href="`)
+    .list()[1..]
+    .map(rest => rest.cut('"').0.replace("&amp;", "&"))
+}
+
+// This finds a new page or download by itself, so long as a page links to it.
+test "every page has the button, and no link is a dead end for anyone" {
+  with_net((ann, team, dataset) => {
+    bob = sign_up("bob")
+    var paths: List<Text> = ["/", "{dataset}/readings.csv", "{dataset}/view?interval=0"], next = 0
+    while next < paths.size {
+      path = copy paths[next]
+      next += 1
+      shown = in_browser(ann).get(path)
+      if shown.header("content-type").starts_with("text/html") {
+        expect shown.body.contains(sign_out_button)
+        expect path == "/" or shown.body.contains(`<a href="/">`)
+        for link in links_in(shown.body) { paths.push_unique(link) }
+      }
+
+      if path == "/" { continue }
+      _ = refused(anonymous(), 401, it => it.get(path))
+      made_up = path.replace(id_of(team), "0".repeat(32)).replace(id_of(dataset), "1".repeat(32))
+      expect refused(bob, 404, it => it.get(path)).body
+        == refused(bob, 404, it => it.get(made_up)).body
+    }
+
+    for part in ["view", "grid.csv", "levels.csv", "net.svg"] {
+      expect paths.any(path => path.cut('?').0 == "{dataset}/{part}")
+    }
+  })
+}
+
+test "a form's refusal is a page, whichever check makes it" {
+  with_net((ann, team, dataset) => {
+    _ = refused(anonymous(), 400, it => it.post("/login", "name=ann", :form))
+    _ = refused(anonymous(), 413, it => it.post("/login", "x".repeat(70_000), :form))
+    _ = refused(anonymous(), 401, it => it.post("/logout", "", :form))
+    _ = refused(
+      ann.with_header("origin", "https://other.example"),
+      403,
+      it => it.post("/logout", ""),
+    )
+    _ = refused(ann, 400, it => it.get("{dataset}/view?dots=yes"))
+
+    _ = refused(anonymous(), 401, it => upload(it, team, three_beds))
+    _ = refused(sign_up("bob"), 404, it => upload(it, team, three_beds))
+    _ = refused(ann, 400, it => upload(it, team, three_beds, spacing: "0"))
+
+    script = ann.with_header("idempotency-key", "u1")
+    expect upload(script, team, three_beds).status() == 201
+    _ = refused(script, 409, it => upload(it, team, three_beds, kind: "joint"))
+
+    set_disk_fault(:full)
+    _ = refused(ann, 507, it => upload(it, team, three_beds))
+  })
+}
+
+test "the routes for programs refuse with JSON, even in a browser" {
+  with_net((_, team, dataset) => {
+    for path in ["/me", "/teams", "{team}/datasets", dataset, "{dataset}/result", "/nowhere"] {
+      expect in_browser(anonymous()).get(path).body == anonymous().get(path).body
+    }
   })
 }
