@@ -27,6 +27,7 @@ None.
 13. Only its submitter or one of the team's leads changes a dataset.
 14. An upload is answered as a success only if those readings were saved, and a retry never adds a
     second dataset.
+15. Neither a refusal's page nor a retry tells anyone outside a team anything about it.
 
 ## Other rules
 - Angles are rounded to a millionth of a degree as they come in, and a dip direction of 360 is 0.
@@ -104,6 +105,8 @@ None.
 - A lead may add someone to a team without their consent. Anyone may leave one, except its last
   lead. Accounts and teams can't be deleted.
 - A tablet's key ends when it's revoked, or when its maker stops being a lead of the team.
+- The downloads whose refusals are pages are the three spreadsheets and `net.svg`. Any other route,
+  such as `/result`, and an address that has no route, refuse with JSON even in a browser.
 - Limits: 20 teams founded by one member; 1,000 members, 100 keys, 10,000 datasets and 10,000,000
   readings in a team; 20 MB in a submission; 1,000 columns in a file; 200 bytes in a name. There's
   no quota on nodes. A change whose body is over 64 KiB gets 413, whatever is in it.

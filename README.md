@@ -37,8 +37,12 @@ new kind or spacing, whatever needs its result gets 409 until it has been contou
 
     curl -s -b /tmp/jar -X PATCH $dataset --json '{"name": "North ridge", "spacing": 5}'
 
-Once you're in a team, you can also sign in and upload from a browser, at `/`. To set up a tablet,
-make it a key, which is shown only once:
+Once you're in a team, you can also sign in and upload from a browser, at `/`. The home page, the
+team's page and a net's page have a "Sign out" button, which ends just that session. If a request
+that prefers HTML is refused at signing in or out, an upload, a page or a download, it gets a page
+with the message and a link to `/`. With 401, that has the sign-in form. Other callers get JSON.
+
+To set up a tablet, make it a key, which is shown only once:
 
     key=$(curl -s -b /tmp/jar $team/keys --json '{"label": "Tablet 1", "password": "a long password"}' |
       sed 's/.*"key":"\([^"]*\)".*/\1/')
@@ -188,7 +192,8 @@ saved only along with a new dataset, and the quotas hold.
   lines are traced through are checked at every spacing.
 - A picture's lines, shades, key, dots and captions, which are read back from the SVG. That odd names
   give well-formed XML is tried on the built server.
-- The downloads, the comparison and the pages.
+- The downloads, the comparison and the pages. That includes signing out, that a refusal's page has
+  the JSON's status and message, and that an outsider's is the same as for made-up ids.
 - The largest datasets, and that no large body, reply or correction holds up other callers. Those run
   on the built server, by test/largest.py, which needs Python 3.
 

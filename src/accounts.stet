@@ -30,7 +30,8 @@ fn log_in(_: Anyone<NoLimit>, request: Request) -> Response {
 }
 
 fn log_out(caller: SignedIn<Text>, request: Request) -> Response {
-  members.log_out(request, caller, database)
+  reply = if pages.is_wanted_by(request) { http.redirect("/") } else { http.empty(204) }
+  members.log_out(request, caller, database, reply)
 }
 
 fn show_account(caller: SignedIn<Text>) -> Response {

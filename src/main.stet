@@ -96,7 +96,7 @@ fn main() {
         port,
         http_config,
         sign_in,
-        http.coded_errors,
+        pages.refuse,
         add_routes,
         store: database.upkeep(),
       )

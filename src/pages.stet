@@ -1,4 +1,7 @@
-// Plain pages for a browser: signing in, each team's upload form and latest datasets, and a net.
+// Plain pages for a browser: signing in, each team's upload form and latest datasets, a net, and
+// refusals.
+import error
+import json { Json }
 import markup
 import server/http { IfSignedIn, Request, Response, SignedIn }
 import server/page
@@ -17,9 +20,47 @@ pub fn add_routes(edit router: http.Router<Text>) {
   router.read("GET /teams/:team/datasets/:id/view", view_page)
 }
 
-// A browser that has posted a form is sent on to a page, where a program gets JSON.
+// A browser that has posted a form or been refused gets a page, where a program gets JSON.
 pub fn is_wanted_by(request: Request) -> Bool {
-  request.accepts(["application/json", "text/html"]) == "text/html"
+  preferred = request.accepts(["application/json", "text/html"]) catch _ { return false }
+  preferred == "text/html"
+}
+
+// These are the forms, the pages and the downloads. The other routes are for programs.
+fn is_for_browsers(request: Request) -> Bool {
+  match request.route() {
+    "/login" | "/logout" | "/" | "/teams/:team/upload" => true
+    "/teams/:team/datasets" => request.method == "POST"
+    route => route.strip_prefix("/teams/:team/datasets/:id/")
+      is some("view" | "net.svg" | "grid.csv" | "levels.csv" | "readings.csv")
+  }
+}
+
+data Refusal is Json { message: Text }
+
+// Makes the reply to every failure. A page takes its words from the JSON, so it tells no more, and
+// has the sentence that the library gives only there for a wrong password.
+pub fn refuse(request: Request, failure: error.Error) -> Response {
+  coded = http.coded_errors(request, failure)
+  if not (is_for_browsers(request) and is_wanted_by(request)) { return coded }
+
+  body = coded.bytes() else panic("it has a body")
+  refusal = json.decode<Refusal>(body) catch _ { panic("it has a message") }
+  (title, form): (Str, Html) = if coded.status == 401 {
+    ("Sign in", sign_in_form)
+  } else {
+    ("That didn't work", "")
+  }
+
+  respond(
+    title,
+    """
+      <p role="alert">{refusal.message}</p>
+      {form}
+      <p><a href="/">Home</a></p>
+      """,
+    coded.status,
+  )
 }
 
 fn respond(title: Str, body: Html, status: u16 = 200) -> Response {
@@ -41,6 +82,17 @@ fn respond(title: Str, body: Html, status: u16 = 200) -> Response {
     """)
 }
 
+fn respond_signed_in(title: Str, body: Html, status: u16 = 200) -> Response {
+  respond(
+    title,
+    """
+      {body}
+      <form method="post" action="/logout"><button>Sign out</button></form>
+      """,
+    status,
+  )
+}
+
 const sign_in_form: Html = """
   <form method="post" action="/login">
     <label>Name <input name="name" autocomplete="username" required></label>
@@ -56,14 +108,17 @@ fn home(visitor: IfSignedIn<Text>, request: Request) -> Response {
     links.push("<li><a href='/teams/{id}/upload'>{team.name}</a></li>")
   }
 
-  respond("Your teams", "<ul>{links}</ul><p>A team's lead can add you by your id, {caller.id}.</p>")
+  respond_signed_in(
+    "Your teams",
+    "<ul>{links}</ul><p>A team's lead can add you by your id, {caller.id}.</p>",
+  )
 }
 
 fn upload_page(caller: SignedIn<Text>, request: Request, team: Str) -> Response {
   database.read(request, state => {
     viewer = access.viewer_for(state, caller, team)
     latest = datasets.newest(state, viewer, "", datasets_shown).items
-    respond(state.team(viewer).name, """
+    respond_signed_in(state.team(viewer).name, """
       <form method="post" action="/teams/{team}/datasets" enctype="multipart/form-data">
         <label>Name <input name="name" required></label>
         <label>Kind <select name="kind">
@@ -144,17 +199,21 @@ fn view_reply(
       <label>Beside <select name="beside">{beside_choices(shown, latest, options.beside)}</select></label>
       <button>Draw</button>
     </form>
-    <p><a href="/teams/{team}/upload">The team's datasets</a></p>
+    <p><a href="/teams/{team}/upload">The team's datasets</a> · <a href="/">Your teams</a></p>
     """
 
   _ = nets.shared_interval(shown, options) catch refusal {
-    return respond(title, "<p role='alert'>Not drawn: {refusal.public_message()}.</p>{form}", 400)
+    return respond_signed_in(
+      title,
+      "<p role='alert'>Not drawn: {refusal.public_message()}.</p>{form}",
+      400,
+    )
   }
 
   Options { interval, dots, beside } = options
   address: Url =
     "/teams/{team}/datasets/{id}/net.svg?interval={interval}&dots={dots}&beside={beside}"
-  respond(title, """
+  respond_signed_in(title, """
     <img src="{address}" alt="The contoured net of {title}">
     <p><a href="{address}" download="{title}.svg">Download the picture</a></p>
     {form}
