@@ -1,0 +1,65 @@
+// Scenes that look for the warning of a coarse grid.
+import codec
+import json
+import sha256
+import server/scenarios { Reply, TestClient }
+import ./clients { await_done, contoured, found_team, id_of, path_of, sign_up, upload }
+import ./main
+
+with scenarios
+
+fn with_team(scene: fn(TestClient, Str)) {
+  scenarios.run(main.main, () => {
+    ann = sign_up("ann")
+    scene(ann, found_team(ann))
+  })
+}
+
+fn beds(count: Int, row: Str) -> Text { "dip_direction,dip\n{"{row}\n".repeat(count)}" }
+
+fn respace(member: TestClient, dataset: Str, spacing: Int) -> Reply {
+  member.patch(dataset, json.object().put("spacing", spacing).finish())
+}
+
+// The team's table is newest first.
+fn warned_rows(member: TestClient, team: Str) -> List<Bool> {
+  rows = member.get("{team}/upload").body.split_text("<tr>").list()[2..]
+  rows.map(row => row.contains("Coarse grid"))
+}
+
+test "a grid that misses every reading is called coarse, until it's finer than the circle" {
+  with_team((ann, team) => {
+    sent = upload(ann, team, beds(10_000, "122,32"), "10")
+    expect sent.json_at("coarse_grid") == "true"
+    dataset = path_of(team, sent)
+    await_done(ann, dataset)
+    expect ann.get("{team}/datasets").json_at("datasets.0.coarse_grid") == "true"
+    expect ann.get("{dataset}/result").json_at("parameters.coarse_grid") == "true"
+    expect warned_rows(ann, team) == [true]
+
+    // This is the spreadsheet as it was before there was a warning.
+    expect codec.hex(sha256.sha256(ann.get("{dataset}/grid.csv").bytes()))
+      == "66b07864a531ea1055fe28fecf75c9f19406334024e1b3082406614352a72369"
+
+    expect respace(ann, dataset, 3).json_at("coarse_grid") == "true"
+    expect respace(ann, dataset, 2).json_at("coarse_grid") == "false"
+    expect warned_rows(ann, team) == [false]
+  })
+}
+
+test "a spacing that's exactly the radius isn't coarse, and each side is judged by its own" {
+  with_team((ann, team) => {
+    nine = contoured(ann, team, beds(9, "0,0"), "60")
+    sixteen = contoured(ann, team, beds(16, "0,0"), "60")
+    both = ann.get("{nine}/compare/{id_of(sixteen)}")
+    expect both.json_at("left.parameters.coarse_grid") == "false"
+    expect both.json_at("right.parameters.coarse_grid") == "true"
+    expect warned_rows(ann, team) == [true, false]
+    expect ann.get(nine).json_at("coarse_grid") == "false"
+    expect not ann.get("{nine}/net.svg").contains("Coarse grid")
+
+    expect respace(ann, nine, 61).json_at("coarse_grid") == "true"
+    await_done(ann, nine)
+    expect ann.get("{nine}/net.svg").contains("Coarse grid")
+  })
+}
