@@ -5,6 +5,7 @@ import sha256
 import server/scenarios { Reply, TestClient }
 import ./clients { await_done, contoured, found_team, id_of, path_of, sign_up, upload }
 import ./main
+import ./model
 
 with scenarios
 
@@ -61,5 +62,38 @@ test "a spacing that's exactly the radius isn't coarse, and each side is judged 
     expect respace(ann, nine, 61).json_at("coarse_grid") == "true"
     await_done(ann, nine)
     expect ann.get("{nine}/net.svg").contains("Coarse grid")
+  })
+}
+
+type BedCount = Int where 1 <= it <= 300
+type Offset = Int where -2 <= it <= 2
+
+test "every reply about a dataset warns just if its spacing is over the plain model's radius" (
+  count: BedCount,
+  offset: Offset,
+) {
+  // The spacing is close to the radius, where the answer turns.
+  radius = model.radius(count) + 1e-9
+  spacing = (radius.floor().to_int() else panic("it's an angle")) + offset
+  is_coarse = F64(spacing) > radius
+  with_team((ann, team) => {
+    sent = upload(ann, team, beds(count, "122,32"), "{spacing}")
+    dataset = path_of(team, sent)
+    await_done(ann, dataset)
+    both = ann.get("{dataset}/compare/{id_of(dataset)}")
+    for shown in [
+      sent.json_at("coarse_grid"),
+      ann.get(dataset).json_at("coarse_grid"),
+      ann.patch(dataset, `{"name":"Ridge"}`).json_at("coarse_grid"),
+      ann.get("{team}/datasets").json_at("datasets.0.coarse_grid"),
+      ann.get("{dataset}/result").json_at("parameters.coarse_grid"),
+      both.json_at("left.parameters.coarse_grid"),
+      both.json_at("right.parameters.coarse_grid"),
+    ] {
+      expect shown == "{is_coarse}"
+    }
+
+    expect warned_rows(ann, team) == [is_coarse]
+    expect ann.get("{dataset}/net.svg").contains("Coarse grid") == is_coarse
   })
 }
