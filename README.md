@@ -85,7 +85,9 @@ upload of yours under that key gets 409 `key_reused`. One that's refused doesn't
 
 The circle shrinks as a dataset grows, and a reading can fall between the circles of a coarse grid.
 So keep the spacing under the result's `radius_degrees`, which is 14 for 300 readings and 2.4 for
-10,000.
+10,000. If it's over that, `coarse_grid` is true in the dataset's details, at any status, and in the
+`parameters` of its result or its side of a comparison. Its net and its row of the team's table then
+say "Coarse grid". The spreadsheets have no warning.
 
 A net shows the levels that are multiples of the interval, and level 3, which is dashed. `interval`
 is 1 to 100,000 sigmas, and gets 400 if it has over 40 multiples among the levels. The default is the
@@ -192,6 +194,7 @@ saved only along with a new dataset, and the quotas hold.
   lines are traced through are checked at every spacing.
 - A picture's lines, shades, key, dots and captions, which are read back from the SVG. That odd names
   give well-formed XML is tried on the built server.
+- That each warning of a coarse grid agrees with the plain model's radius.
 - The downloads, the comparison and the pages. That includes signing out, that a refusal's page has
   the JSON's status and message, and that an outsider's is the same as for made-up ids.
 - The largest datasets, and that no large body, reply or correction holds up other callers. Those run

@@ -20,7 +20,7 @@ pub fn details(dataset: Dataset, found: Contours, interval: Interval) -> List<Te
     "Equal area, lower hemisphere",
   ]
 
-  if F64(found.spacing) > found.circle.radius_degrees() { lines.push("Coarse grid") }
+  if found.circle.is_coarse_at(found.spacing) { lines.push("Coarse grid") }
   if levels_drawn(found, interval).is_empty() { lines.push("No contours") }
   lines
 }

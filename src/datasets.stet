@@ -10,6 +10,7 @@ import ./access { Viewer }
 import ./catalog
 import ./dataset { Correction, Dataset, Submission }
 import ./grid { Spacing }
+import ./kamb { Circle }
 import ./orientation { Kind }
 import ./pages
 import ./readings_file
@@ -38,6 +39,7 @@ pub data DatasetView is Json {
   kind: Kind,
   spacing: Int,
   reading_count: Int,
+  coarse_grid: Bool,
   submitted_by: Text,
   submitted_at: Moment,
   status: Status,
@@ -60,6 +62,7 @@ pub fn view(state: State, team_id: Str, id: Str, dataset: Dataset) -> DatasetVie
     kind,
     spacing,
     reading_count,
+    coarse_grid: Circle { readings: reading_count }.is_coarse_at(spacing),
     submitted_by,
     submitted_at,
     status,

@@ -4,6 +4,7 @@
 // is binomial. Its mean is nA, and its standard deviation, sigma, is the root of nA(1 - A). The
 // mean is three sigma when A = 9 / (n + 9), and sigma is then 3n / (n + 9). Both are kept as exact
 // fractions.
+import ./grid { Spacing }
 import ./orientation { UnitVector }
 
 pub const max_readings = 100_000
@@ -58,6 +59,9 @@ pub fn Circle.edge_cosine(self) -> Fraction {
 }
 
 pub fn Circle.radius_degrees(self) -> F64 { @edge_cosine().to_float().acos().to_degrees() }
+
+// Returns whether a grid is coarse, so that readings may fall between its nodes' circles.
+pub fn Circle.is_coarse_at(self, spacing: Spacing) -> Bool { F64(spacing) > @radius_degrees() }
 
 // Rounding can put an axis that's exactly on the edge a few parts in 1e16 outside it. This takes
 // those in, and widens even the smallest circle by under a hundredth of a reading's last digit.

@@ -152,10 +152,11 @@ fn row(team_id: Str, dataset: DatasetView) -> Html {
       """
   }
 
+  warning = if dataset.coarse_grid { " (Coarse grid)" } else { "" }
   """
     <tr>
       <td>{dataset.name}</td><td>{dataset.kind.name}</td><td>{dataset.reading_count}</td>
-      <td>{dataset.spacing}°</td><td>{dataset.status.name}</td><td>{links}</td>
+      <td>{dataset.spacing}°{warning}</td><td>{dataset.status.name}</td><td>{links}</td>
     </tr>
     """
 }

@@ -22,6 +22,7 @@ data Parameters is Json {
   radius_degrees: F64,
   expected_count: F64,
   sigma: F64,
+  coarse_grid: Bool,
 }
 
 fn parameters_of(found: Contours) -> Parameters {
@@ -32,6 +33,7 @@ fn parameters_of(found: Contours) -> Parameters {
     radius_degrees: found.circle.radius_degrees(),
     expected_count: found.circle.expected().to_float(),
     sigma: found.circle.sigma().to_float(),
+    coarse_grid: found.circle.is_coarse_at(found.spacing),
   }
 }
 
