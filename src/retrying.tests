@@ -3,6 +3,7 @@ import tasks
 import server/scenarios { Reply, TestClient, kill, power_loss, start, wait }
 import ./clients { add_member, found_team, path_of, post_form, sign_up, upload }
 import ./main
+import ./team { Role }
 
 with scenarios
 
@@ -210,5 +211,30 @@ test "whatever fails, a retry of an upload ends with one dataset, and has its id
     expect retry.status() == 201 and dataset_count(ann, team) == 1
     expect ann.get(path_of(team, retry)).status() == 200
     if first.end is :status(201) { expect retry.body == first.body }
+  })
+}
+
+fn found_moine(member: TestClient) -> Reply {
+  under("k1", member).post("/teams", `{"name":"Moine"}`)
+}
+
+// A role of none takes them out of the team.
+fn give_role(lead: TestClient, team: Str, member: TestClient, role: Role?) {
+  seat = add_member(lead, team, member, role?.name else "member")
+  if role is none { expect lead.delete(seat).status() == 204 }
+}
+
+test "another team's lead can't spoil a retry of founding or uploading" {
+  with_server(() => {
+    (ann, xan) = (sign_up("ann"), sign_up("xan"))
+    (founded, xans_team) = (found_moine(ann), found_team(xan))
+    team = "/teams/{founded.text_at("id")}"
+    uploaded = upload_row(under("u3", ann), team, "120,30")
+    for role in [some(Role.member), some(:lead), some(:member), none] {
+      give_role(xan, xans_team, ann, role)
+      (founding, uploading) = (found_moine(ann), upload_row(under("u3", ann), team, "120,30"))
+      expect founding.status() == 201 and founding.body == founded.body
+      expect uploading.status() == 201 and uploading.body == uploaded.body
+    }
   })
 }
