@@ -1,7 +1,7 @@
 // Scenes in which requests are sent again under an idempotency key.
 import tasks
 import server/scenarios { Reply, TestClient, kill, power_loss, start, wait }
-import ./clients { add_member, found_team, path_of, post_form, sign_up, upload }
+import ./clients { add_member, create_key, found_team, id_of, path_of, post_form, sign_up, upload }
 import ./main
 import ./team { Role }
 
@@ -236,5 +236,91 @@ test "another team's lead can't spoil a retry of founding or uploading" {
       expect founding.status() == 201 and founding.body == founded.body
       expect uploading.status() == 201 and uploading.body == uploaded.body
     }
+  })
+}
+
+type Write = found | submit | correct | delete_dataset | add_member | remove_member | revoke_key
+
+// A retry's status for someone who now has this role in the write's team.
+table Write.retry_status(self, role: Role?) -> Int {
+  :found or :submit       | some(:lead) => 201
+  :correct or :add_member | some(:lead) => 200
+  _                       | some(:lead) => 204
+  :submit                 | some(_)     => 201
+  :correct                | some(_)     => 200
+  :delete_dataset         | some(_)     => 204
+  :submit or :correct     | none        => 404
+  _                       | _           => 409
+}
+
+// Ann's team, and the paths of what she changes in it.
+data Targets { team: Text, corrected: Text, deleted: Text, seat: Text, key: Text }
+
+fn Write.send(self, ann: TestClient, to: Targets) -> Reply {
+  script = under(@name, ann)
+  match self {
+    :found => found_moine(ann)
+    :submit => upload_row(script, to.team, "120,30", spacing: "90")
+    :correct => script.patch(to.corrected, `{"name":"Ridge"}`)
+    :delete_dataset => script.delete(to.deleted)
+    :add_member => script.put(to.seat, `{"role":"member"}`)
+    :remove_member => script.delete(to.seat)
+    :revoke_key => script.delete(to.key)
+  }
+}
+
+data RoleChange { is_in_own_team: Bool, role: Role? }
+type RoleChanges = List<RoleChange> where it.size <= 6
+
+test "a retry of any write goes by its sender's role in that team alone" (changes: RoleChanges) {
+  with_server(() => {
+    (ann, bob, xan) = (sign_up("ann"), sign_up("bob"), sign_up("xan"))
+    (team, xans_team) = ("/teams/{found_moine(ann).text_at("id")}", found_team(xan))
+    _ = add_member(ann, team, bob, "lead")
+    targets = Targets {
+      team,
+      corrected: path_of(team, upload_row(ann, team, "10,80", spacing: "90")),
+      deleted: path_of(team, upload_row(ann, team, "10,80", spacing: "90")),
+      seat: add_member(ann, team, xan),
+      key: "{team}/keys/{create_key(ann, team).text_at("id")}",
+    }
+
+    first_replies = Write.all.map(write => write.send(ann, targets))
+    var role: Role? = :lead
+    for change in changes {
+      if change.is_in_own_team {
+        give_role(bob, team, ann, change.role)
+        role = change.role
+      } else {
+        give_role(xan, xans_team, ann, change.role)
+      }
+
+      for i, write in Write.all {
+        retry = write.send(ann, targets)
+        expect retry.status() == write.retry_status(role)
+        if retry.status() < 400 { expect retry.body == first_replies[i].body }
+        if retry.status() == 409 { expect is_conflict(retry, "already_done") }
+        if role is none {
+          expect not ["Moine", id_of(team), "xan"].any(it => retry.contains(it))
+        }
+      }
+    }
+
+    expect ann.get("/teams").body.count("Moine") == if role is none { 0 } else { 1 }
+    expect dataset_count(bob, team) == 2
+  })
+}
+
+test "a lead may retry stepping down or leaving, and then learns nothing more" {
+  with_server(() => {
+    (ann, bob) = (sign_up("ann"), sign_up("bob"))
+    team = found_team(bob)
+    seat = add_member(bob, team, ann, "lead")
+    for _ in 0..2 {
+      expect under("down", ann).put(seat, `{"role":"member"}`).status() == 200
+    }
+
+    for _ in 0..2 { expect under("out", ann).delete(seat).status() == 204 }
+    expect is_conflict(under("down", ann).put(seat, `{"role":"member"}`), "already_done")
   })
 }
