@@ -177,6 +177,8 @@ saved only along with a new dataset, and the quotas hold.
   teammates who submit at once share a job, and that teams take turns.
 - That uploads and their retries are saved once, repeated or refused as a plain list expects: in
   generated orders, ten at once, and through those failures.
+- That a retry goes by its sender's role in that team alone, and tells someone who has left it
+  nothing, through generated changes of role in two teams.
 - That a correction is made whole or not at all through those failures, and that corrections which
   race each other, a job or a deletion leave the right result. That watchers hear of each one, even
   if it's changed straight back.

@@ -9,3 +9,5 @@ limits src/main.stet
   only src/team_code may use settings.Secret.expose
   // That would let a change off the proofs in src/state.stet.
   nobody may use saved_state.Tx.skip_proof
+  // That would spoil a member's retries in all of their teams.
+  nobody may use saved_state.Tx.withhold_stored_responses

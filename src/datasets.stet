@@ -168,10 +168,12 @@ fn correct(
 }
 
 fn delete(caller: SignedIn<Text>, request: Request, team: Str, id: Str) -> Response {
-  database.write(request, caller, (state, tx) => {
+  reply = database.write(request, caller, (state, tx) => {
     catalog.delete(edit state, access.writer_for(state, tx, team), id)
     http.empty(204)
   })
+
+  access.screen_retry(reply, caller, team, _ => {})
 }
 
 // Sends a `changed` event at once, and again whenever the dataset or its status changes.

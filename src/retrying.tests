@@ -20,7 +20,9 @@ fn dataset_count(member: TestClient, team: Str) -> Int {
 }
 
 fn is_conflict(reply: Reply, code: Str) -> Bool {
-  reply.status() == 409 and reply.text_at("error") == code
+  reply.status() == 409
+    and reply.text_at("error") == code
+    and reply.header("x-key-conflict") == code
 }
 
 test "a retry of an upload gets the first reply, and any other upload under its key is refused" {

@@ -103,7 +103,6 @@ pub fn State.set_role(edit self, edit tx: Tx, viewer: Viewer, member_id: Str, ro
 
 // Someone who's no longer a lead may have kept a copy of the keys that they made.
 fn end_lead_rights(edit tx: Tx, team_id: Str, member_id: Str) {
-  tx.withhold_stored_responses(member_id)
   for key in api_keys.list(tx.members, :team(team_id)) {
     if key.creator == member_id { api_keys.revoke(edit tx, :team(team_id), key.id) }
   }

@@ -51,11 +51,13 @@ fn list_keys(caller: SignedIn<Text>, team: Str) -> KeyList {
 }
 
 fn revoke_key(caller: SignedIn<Text>, request: Request, team: Str, id: Str) -> Response {
-  database.write(request, caller, (state, tx) => {
+  reply = database.write(request, caller, (state, tx) => {
     access.writer_for(state, tx, team).require_lead()
     api_keys.revoke(edit tx, :team(team), id)
     http.empty(204)
   })
+
+  access.screen_retry(reply, caller, team, viewer => viewer.require_lead())
 }
 
 type DipDirection = F64 where 0.0 <= it <= 360.0
