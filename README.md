@@ -199,8 +199,8 @@ saved only along with a new dataset, and the quotas hold.
 - That each warning of a coarse grid agrees with the plain model's radius.
 - The downloads, the comparison and the pages. That includes signing out, that a refusal's page has
   the JSON's status and message, and that an outsider's is the same as for made-up ids.
-- The largest datasets, and that no large body, reply or correction holds up other callers. Those run
-  on the built server, by test/largest.py, which needs Python 3.
+- The largest datasets, and that no large body, reply, correction or retry holds up other callers.
+  Those run on the built server, by test/largest.py, which needs Python 3.
 
 `stet test` notes that the access test can't judge /events, /contours, grid.csv and levels.csv, whose
 bodies name no team. src/privacy.stet, src/secrecy.tests and src/drawing.tests cover those.

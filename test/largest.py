@@ -30,8 +30,9 @@ class Client:
         cookies = urllib.request.HTTPCookieProcessor(http.cookiejar.CookieJar())
         self.opener = urllib.request.build_opener(urllib.request.ProxyHandler({}), cookies)
 
-    def send(self, path, body=None, content_type=None, key=None, method=None):
-        request = urllib.request.Request(os.environ["URL"] + path, body, method=method)
+    def send(self, path, body=None, content_type=None, key=None, method=None, headers=()):
+        url = os.environ["URL"] + path
+        request = urllib.request.Request(url, body, dict(headers), method=method)
         if content_type:
             request.add_header("content-type", content_type)
         if key:
@@ -200,6 +201,19 @@ def check_largest_correction(client, dataset):
     check_unfinished(client, dataset)
 
 
+def check_largest_retry(client, team, rows):
+    """All of a file is hashed, even the last letter of a note."""
+    def send(file):
+        body = form_of("dip_direction,dip,note\n" + file, 90)
+        return client.send(f"{team}/datasets", body, FORM_TYPE, headers={"idempotency-key": "u1"})
+
+    with concurrent.futures.ThreadPoolExecutor(4) as pool:
+        assert len(set(pool.map(send, [rows] * 4))) == 1
+    check_refused(lambda: send(rows[:-2] + "y\n"), 409)
+    check_others_served("a retry", lambda: send(rows))
+    assert len(client.get(f"{team}/datasets")["datasets"]) == 1
+
+
 def filled_with(piece):
     return piece * (NEARLY_MAX_BODY // len(piece))
 
@@ -252,7 +266,8 @@ def main():
         assert all(ann.get(dataset)["status"] == "running" for dataset in unfinished)
 
         # This file is close to the largest body, and its flat beds give the most levels.
-        flat = ann.upload(teams[0], rows_of([(0, 0)] * MAX_READINGS, note="x" * 194), 1)
+        flat_rows = rows_of([(0, 0)] * MAX_READINGS, note="x" * 194)
+        flat = ann.upload(teams[0], flat_rows, 1)
         left, right = large[1], ann.upload(teams[1], rows_of(uniform_fabric(rng)), 1)
         for dataset in large + [flat, right]:
             ann.await_done(dataset)
@@ -304,6 +319,7 @@ def main():
         check_largest_picture(ann, left, right)
         assert ann.send(f"{left}/contours?interval=1") == lines
         check_largest_correction(ann, refined)
+        check_largest_retry(ann, ann.found_team(), flat_rows)
     finally:
         server.kill()
 
