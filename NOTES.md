@@ -96,10 +96,10 @@ None.
   one. A `code` that isn't text is a wrong one. With no team code, any `code` is ignored.
 - If `POST /teams` has an `Idempotency-Key`, a hash of the whole request, which covers the code, is
   kept for a day, so that a retry gets the same team.
-- A retry goes by its sender's present role in that team alone. If they've left it, or the request
-  took a lead and they no longer are one, it gets 409 `already_done`. An upload or a correction is
-  refused as a new one would be instead. Leaving and stepping down can be retried, and so can deleting
-  a dataset, by anyone who's still in the team.
+- A retry goes by its sender's present role in that team alone. Founding it, changing others' roles
+  and revoking a key need a lead, and stepping down and deleting a dataset need a member. Anyone else
+  gets 409 `already_done`. Leaving can always be retried.
+- A retry of an upload or a correction gets 404 or 403 if a new one would.
 - Under an `Idempotency-Key`, an upload's caller and form are checked first, as a tablet's are, so a
   bad one gets 404 or 400 even if the key has been used. File contents are compared byte for byte.
 - A retry of an upload gets the first reply even if its dataset has since been changed or deleted.

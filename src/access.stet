@@ -50,7 +50,7 @@ pub fn Viewer.require_self_or_lead(self, user_id: Str) {
 }
 
 // Returns the reply to a write in this team. A retry gets its first reply without the change's
-// checks being run, so that's withheld from someone who has since left the team, or the role.
+// checks being run, so that's withheld from someone who has since left the team or lost the role.
 pub fn screen_retry(
   take reply: Response,
   caller: http.SignedIn<Text>,
