@@ -30,87 +30,79 @@ None.
 15. Neither a refusal's page nor a retry tells anyone outside a team anything about it.
 
 ## Other rules
+These add to what SPEC.md and README.md say.
+
+### Readings and files
 - Angles are rounded to a millionth of a degree as they come in, and a dip direction of 360 is 0.
   A reading is counted as it's stored, even if rounding took it just outside a circle.
-- The edge in rule 3 is both the counting circle's and the net's. A reading exactly on the first is
-  inside the circle. A horizontal one, which lies on the second at both its ends, adds only one to a
-  node.
-- A file needs a header row. Case, spaces, hyphens and underscores in headings don't matter, and
-  other columns and blank rows are ignored. Fold axes may be headed `trend` and `plunge`.
-- Cells may be separated by commas, semicolons, tabs or bars, and may have a decimal comma. One bad
-  row refuses the whole file, and the reply names the first bad line.
-- Even in a column that's ignored, a row is bad if it lacks a cell, or has a quote that CSV doesn't
-  allow, as in `6" bed`.
-- Lines end in LF or CR LF, and are counted by LF. One that has any other CR is bad, even if that's
-  between quotes.
-- A row of ditto marks between tabs isn't blank, and is refused. So is an empty row in which a cell
-  really is a tab.
+- Case, spaces, hyphens and underscores in a file's headings don't matter, and an angle may have a
+  decimal comma.
+- A row is bad if it doesn't have a cell for each heading, or has a quote that CSV doesn't allow, as
+  in `6" bed`, even in a column that's ignored. Ditto marks between tabs, or a cell that really is a
+  tab, don't make a blank row. Lines are counted by LF.
 - A tablet's readings have just `dip_direction` and `dip`, even for fold axes. Any other field
   refuses the submission.
-- A spacing is in whole degrees of arc on the hemisphere.
-- Nodes lie on rings at each multiple of the spacing in plunge, about one spacing apart along the
-  ring, with one more at the center. The rim has both ends of each horizontal axis.
-- Every multiple of sigma from 1 up to the highest count is a level. If no node's count reaches one
-  sigma, there are no levels.
-- In grid.csv, `level` is the highest contour that the node reaches, in sigmas, or 0.
-- Readings are "the same" if they plot as the same axes, in any order. Submitting them again adds a
-  dataset, which shares the first one's status and result.
-- Results are shared only within a team, and only until the last dataset that uses one is deleted,
-  or changed so that it needs another. After that, the same readings are contoured again.
-- A team's datasets are contoured one at a time. There's no failed status: a job is tried until it's
-  done.
-- Up to 64 teams share the workers at once. A further team waits its turn for one of those places,
-  behind at most one dataset of each other team.
-- Asking for a result, a grid, levels, a net or a comparison before it's done gets 409, and so does
-  comparing different spacings. Another team's routes get 404.
-- A net's caller and datasets are checked before its options. `/contours` ignores `dots` and
-  `beside`. An interval is written in digits alone.
-- A line crosses between neighboring nodes where the count, changing evenly across the net, equals
-  its level. Between two nodes of the rim, it changes evenly along the arc. Lines aren't smoothed,
-  and never cross, apart from rounding.
+
+### Counts and levels
+- The edge in rule 3 is both the counting circle's and the net's. A horizontal reading lies on the
+  net's at both its ends, and adds only one to a node.
+- Nodes lie on rings at each multiple of the spacing in plunge, about one spacing of arc apart along
+  the ring, with one more at the center. The rim has both ends of each horizontal axis.
+- The levels start at one sigma, so there are none if no node reaches that. In grid.csv, `level` is
+  the highest one that the node reaches, in sigmas, or 0.
+
+### Jobs and corrections
+- A team's datasets that are "the same" share a status, a finishing time and a result, whether they
+  were submitted or corrected to be so. Bedding and joints plot alike. The result goes when the last
+  of them is deleted or changed, and the same readings are then contoured again.
+- A team's datasets are contoured one at a time, and a job is tried until it's done. Up to 64 teams
+  share the workers at once. A further team waits behind at most one dataset of each other team.
+- A dataset may be corrected or deleted at any status, and a tablet's only by a lead. A correction
+  keeps its place in the list and takes no more of the quotas. A new kind doesn't convert its angles.
+- Corrections that are sent at once are made one after the other, and may share one `changed` event.
+
+### Nets
+- A line crosses between neighboring nodes where the count, changing evenly across the net or along
+  the rim's arc, equals its level. Lines aren't smoothed, and never cross, apart from rounding.
 - A node that's exactly at a level reaches it, so a line may shrink to a point, which is given
-  twice. A level that every node reaches has no lines.
-- Where a level meets the rim, it also meets it directly opposite. If a line only touches the rim,
-  at a node that's exactly at its level, that may be as a single point.
-- In a picture, north is up and east is right. Level 3 is dashed, each band is a darker gray than
-  the one below, and below the lowest level is white. A horizontal reading has one dot.
-- A caption has the name, kind, number of readings, spacing, interval and highest count in sigmas.
-  It warns "Coarse grid" if the spacing is over the counting circle's radius, and says "No
-  contours" if no level is drawn. A long name is shortened, and a character that XML forbids is
-  shown as U+FFFD.
+  twice, even on the rim. A level that every node reaches has no lines.
+- In a picture, north is up and east is right. Below the lowest level is white. A horizontal reading
+  has one dot.
+- A caption has the name, kind, number of readings, spacing, interval and highest count in sigmas,
+  and says "No contours" if no level is drawn. A long name is shortened, and a character that XML
+  forbids is shown as U+FFFD.
 - Nets side by side share one interval and one key. The higher peak in sigmas decides the default
   interval and the smallest one. Their spacings may differ, and a dataset may be beside itself.
 - The form at `/view` offers the finished datasets among the team's latest 50, and any older one
   that's already beside.
-- A dataset's submitter or a lead may delete it, or change its name, kind or spacing, at any status.
-  Only a lead may do so for a tablet's. The caller and the dataset are checked before the values.
-- A changed dataset keeps its id and its place in the list, and takes no more of the quotas. A new
-  name alone leaves its status, finishing time and result. A new kind doesn't convert its angles.
-- With a new kind or spacing, a dataset shares the status, finishing time and result of any in its
-  team that's then "the same", so it may be done at once. Bedding and joints plot alike, so changing
-  one to the other contours nothing.
-- Changes that are sent at once are made one after the other, each to just the fields that it names.
-- `/events` sends `changed` for a new name, kind or spacing, even one that's changed straight back.
-  Changes that come close together may share one event.
-- Anyone may sign up. Anyone who's signed in may found a team, with the team code if the server has
-  one. A `code` that isn't text is a wrong one. With no team code, any `code` is ignored.
-- If `POST /teams` has an `Idempotency-Key`, a hash of the whole request, which covers the code, is
-  kept for a day, so that a retry gets the same team.
+
+### Teams
+- With no team code, any `code` is ignored. With one, a `code` that isn't text is a wrong one.
+- A lead may add someone to a team without their consent. Anyone may leave one, except its last
+  lead. Accounts and teams can't be deleted.
+- A tablet's key ends when its maker stops being a lead of the team.
+
+### Retries
+- A write's `Idempotency-Key` is kept for a day. For `POST /teams`, so is a hash of the whole request,
+  which covers the team code.
 - A retry goes by its sender's present role in that team alone. Founding it, changing others' roles
   and revoking a key need a lead, and stepping down and deleting a dataset need a member. Anyone else
   gets 409 `already_done`. Leaving can always be retried.
-- A retry of an upload or a correction gets 404 or 403 if a new one would.
-- Under an `Idempotency-Key`, an upload's caller and form are checked first, as a tablet's are, so a
-  bad one gets 404 or 400 even if the key has been used. File contents are compared byte for byte.
-- A retry of an upload gets the first reply even if its dataset has since been changed or deleted.
-  Whether it gets that as JSON or is sent on to the team's page goes by its own `Accept`.
-- An upload under a key that an earlier release's upload used gets 409 `already_done` for the rest of
-  that key's day, since nothing was kept to compare it with.
-- A lead may add someone to a team without their consent. Anyone may leave one, except its last
-  lead. Accounts and teams can't be deleted.
-- A tablet's key ends when it's revoked, or when its maker stops being a lead of the team.
+- A retry of an upload, a tablet's submission or a correction is first checked as a new one is, so it
+  may get 404, 403 or 400 even if its key has been used.
+- A retry of an upload has to have the same file byte for byte. It gets the first reply even if its
+  dataset has since been changed or deleted, and its own `Accept` says whether that's JSON or the
+  redirect to the team's page. If a release that kept no receipts used the key, it gets 409
+  `already_done`.
+
+### Refusals
+- Another team's routes get 404. A correction's caller and dataset are checked before its values.
+  Comparing different spacings gets 409.
+- A net's option that's sent twice gets 400 before the caller's team or the datasets are looked at.
+  Those are checked before the options' values. An interval is written in digits alone, and
+  `/contours` ignores `dots` and `beside`.
 - The downloads whose refusals are pages are the three spreadsheets and `net.svg`. Any other route,
   such as `/result`, and an address that has no route, refuse with JSON even in a browser.
 - Limits: 20 teams founded by one member; 1,000 members, 100 keys, 10,000 datasets and 10,000,000
-  readings in a team; 20 MB in a submission; 1,000 columns in a file; 200 bytes in a name. There's
-  no quota on nodes. A change whose body is over 64 KiB gets 413, whatever is in it.
+  readings in a team; 1,000 columns in a file; 200 bytes in a name. There's no quota on nodes. A
+  correction whose body is over 64 KiB gets 413, whatever is in it.

@@ -33,7 +33,7 @@ Sign up, found a team, upload a file, and download its grid and its net:
     curl -s -b /tmp/jar "$dataset/net.svg?dots=1" > /tmp/net.svg
 
 If its net says "Coarse grid", or its name or kind is wrong, correct it. It keeps its link, and with a
-new kind or spacing, whatever needs its result gets 409 until it has been contoured again:
+new kind or spacing it's contoured again. Whatever needs a dataset's result gets 409 until it's done.
 
     curl -s -b /tmp/jar -X PATCH $dataset --json '{"name": "North ridge", "spacing": 5}'
 
@@ -72,8 +72,12 @@ To set up a tablet, make it a key, which is shown only once:
 | `GET …/:id/view` | A page with that picture, a link to download it and a form for the three options |
 
 `kind` is `bedding` or `joint`, which are plotted as poles, or `fold_axis`. `spacing` is 1 to 90
-degrees. A file is CSV with `dip_direction` and `dip` columns, and up to 100,000 readings. A node's
-`x` and `y` are its place on an equal-area net of radius 1, east and north.
+degrees. A node's `x` and `y` are its place on an equal-area net of radius 1, east and north.
+
+A file is CSV with a header row, `dip_direction` and `dip` columns, and up to 100,000 readings. Fold
+axes may be headed `trend` and `plunge`. Cells may be separated by commas, semicolons, tabs or bars,
+and other columns and blank rows are ignored. One bad row refuses the whole file, and the reply names
+the first bad line. A submission may have up to 20 MB.
 
 Every row of a file is one line. A quoted cell that isn't closed on the line where it opens refuses
 the whole file with 400, and the message names that line. So take out any ditto mark ("), and any
@@ -94,7 +98,7 @@ is 1 to 100,000 sigmas, and gets 400 if it has over 40 multiples among the level
 smallest of 1, 2, 5, 10, 20, 50 and so on that has at most 10. `dots=1` plots each reading, and
 `beside` is the id of another of the team's datasets, to draw on the right. An empty option is as if
 absent. A line is a list of `[x, y]`, with the higher counts on its right. It either repeats its first
-point or has both ends on the rim.
+point or has both ends on the rim. Where a level meets the rim, it also meets it directly opposite.
 
 ## How it's checked
 
