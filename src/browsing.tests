@@ -1,21 +1,14 @@
 // Scenes in a browser: signing out, and the pages that show refusals.
 import server/scenarios { BrowserClient, Reply, TestClient, anonymous, as_user, set_disk_fault }
-import ./clients { contoured, found_team, id_of, sign_up, three_beds, upload }
-import ./main
+import ./clients { contoured, id_of, in_browser, sign_up, three_beds, under, upload }
+import ./replies { values_after }
+import ./scenes { with_team }
 
 with scenarios
 
 // Ann leads a team, which has one finished dataset.
 fn with_net(scene: fn(TestClient, Str, Str)) {
-  scenarios.run(main.main, () => {
-    ann = sign_up("ann")
-    team = found_team(ann)
-    scene(ann, team, contoured(ann, team, three_beds))
-  })
-}
-
-fn in_browser(client: TestClient) -> TestClient {
-  client.with_header("accept", "text/html,application/xhtml+xml,application/xml;q=0.9,*/*;q=0.8")
+  with_team((ann, team) => scene(ann, team, contoured(ann, team, three_beds)))
 }
 
 fn anns_browser() -> BrowserClient {
@@ -70,13 +63,6 @@ test "a browser's mistakes get pages, and an outsider's says nothing of the team
   })
 }
 
-fn links_in(page: Str) -> List<Text> {
-  page.replace("'", "\"")
-    .split_text(`href="`)
-    .list()[1..]
-    .map(rest => rest.cut('"').0.replace("&amp;", "&"))
-}
-
 // This finds a new page or download by itself, so long as a page links to it.
 test "every page has the button, and no link is a dead end for anyone" {
   with_net((ann, team, dataset) => {
@@ -89,7 +75,7 @@ test "every page has the button, and no link is a dead end for anyone" {
       if shown.header("content-type").starts_with("text/html") {
         expect shown.body.contains(sign_out_button)
         expect path == "/" or shown.body.contains(`<a href="/">`)
-        for link in links_in(shown.body) { paths.push_unique(link) }
+        for link in values_after(shown.body, `href="`) { paths.push_unique(link) }
       }
 
       if path == "/" { continue }
@@ -121,7 +107,7 @@ test "a form's refusal is a page, whichever check makes it" {
     _ = refused(sign_up("bob"), 404, it => upload(it, team, three_beds))
     _ = refused(ann, 400, it => upload(it, team, three_beds, spacing: "0"))
 
-    script = ann.with_header("idempotency-key", "u1")
+    script = under("u1", ann)
     expect upload(script, team, three_beds).status() == 201
     _ = refused(script, 409, it => upload(it, team, three_beds, kind: "joint"))
 

@@ -12,6 +12,14 @@ pub fn log_in(name: Str) -> TestClient {
     .with_login(anonymous().post("/login", "name={name}&password={name}+password", :form))
 }
 
+pub fn under(key: Str, client: TestClient) -> TestClient {
+  client.with_header("idempotency-key", key)
+}
+
+pub fn in_browser(client: TestClient) -> TestClient {
+  client.with_header("accept", "text/html,application/xhtml+xml,application/xml;q=0.9,*/*;q=0.8")
+}
+
 // Returns the new team's path.
 pub fn found_team(lead: TestClient) -> Text {
   reply = lead.post("/teams", json.object().put("name", "{lead.name}'s team").finish())
@@ -74,6 +82,11 @@ pub fn contoured(
 
 pub fn jobs_run(since: Checkpoint) -> Int {
   since.log_lines().count(line => line.contains("contoured"))
+}
+
+// Returns a file that has each row so many times.
+pub fn file_of(rows: [(Int, Str)]) -> Text {
+  "dip_direction,dip\n" + rows.map(((times, row)) => "{row}\n".repeat(times)).join("")
 }
 
 pub const three_beds = "dip_direction,dip\n90,30\n100,35\n270,80\n"

@@ -3,34 +3,24 @@ import codec
 import json
 import sha256
 import server/scenarios { Reply, TestClient }
-import ./clients { await_done, contoured, found_team, id_of, path_of, sign_up, upload }
-import ./main
+import ./clients { await_done, contoured, file_of, id_of, path_of, upload }
 import ./model
+import ./replies { table_rows }
+import ./scenes { with_team }
 
 with scenarios
-
-fn with_team(scene: fn(TestClient, Str)) {
-  scenarios.run(main.main, () => {
-    ann = sign_up("ann")
-    scene(ann, found_team(ann))
-  })
-}
-
-fn beds(count: Int, row: Str) -> Text { "dip_direction,dip\n{"{row}\n".repeat(count)}" }
 
 fn respace(member: TestClient, dataset: Str, spacing: Int) -> Reply {
   member.patch(dataset, json.object().put("spacing", spacing).finish())
 }
 
-// The team's table is newest first.
 fn warned_rows(member: TestClient, team: Str) -> List<Bool> {
-  rows = member.get("{team}/upload").body.split_text("<tr>").list()[2..]
-  rows.map(row => row.contains("Coarse grid"))
+  table_rows(member, team).map(row => row.contains("Coarse grid"))
 }
 
 test "a grid that misses every reading is called coarse, until it's finer than the circle" {
   with_team((ann, team) => {
-    sent = upload(ann, team, beds(10_000, "122,32"), "10")
+    sent = upload(ann, team, file_of([(10_000, "122,32")]), "10")
     expect sent.json_at("coarse_grid") == "true"
     dataset = path_of(team, sent)
     await_done(ann, dataset)
@@ -50,8 +40,8 @@ test "a grid that misses every reading is called coarse, until it's finer than t
 
 test "a spacing that's exactly the radius isn't coarse, and each side is judged by its own" {
   with_team((ann, team) => {
-    nine = contoured(ann, team, beds(9, "0,0"), "60")
-    sixteen = contoured(ann, team, beds(16, "0,0"), "60")
+    nine = contoured(ann, team, file_of([(9, "0,0")]), "60")
+    sixteen = contoured(ann, team, file_of([(16, "0,0")]), "60")
     both = ann.get("{nine}/compare/{id_of(sixteen)}")
     expect both.json_at("left.parameters.coarse_grid") == "false"
     expect both.json_at("right.parameters.coarse_grid") == "true"
@@ -77,7 +67,7 @@ test "every reply about a dataset warns just if its spacing is over the plain mo
   spacing = (radius.floor().to_int() else panic("it's an angle")) + offset
   is_coarse = F64(spacing) > radius
   with_team((ann, team) => {
-    sent = upload(ann, team, beds(count, "122,32"), "{spacing}")
+    sent = upload(ann, team, file_of([(count, "122,32")]), "{spacing}")
     dataset = path_of(team, sent)
     await_done(ann, dataset)
     both = ann.get("{dataset}/compare/{id_of(dataset)}")

@@ -1,28 +1,15 @@
 // Scenes that follow datasets from the upload to the result.
-import json { Json }
 import tasks
 import server/scenarios { becomes_true, checkpoint, kill, power_loss, set_disk_fault, start, wait }
 import ./clients {
-  add_member, await_done, contoured, found_team, jobs_run, path_of, sign_up, three_beds, upload,
+  add_member, await_done, contoured, file_of, found_team, jobs_run, path_of, sign_up, three_beds,
+  upload,
 }
-import ./main
 import ./model
+import ./replies { Level, Parameters, result_of }
+import ./scenes { with_server }
 
 with scenarios
-
-fn with_server(scene: fn()) { scenarios.run(main.main, scene) }
-
-data Parameters is Json {
-  reading_count: Int,
-  spacing: Int,
-  area_fraction: F64,
-  expected_count: F64,
-  sigma: F64,
-}
-
-data Level is Json { sigmas: Int, count: F64 }
-data Node is Json { trend: F64, plunge: F64, count: Int }
-data Result is Json { parameters: Parameters, levels: List<Level>, nodes: List<Node> }
 
 test "the result that's sent follows Kamb's rule, and has the plain model's counts" {
   kind = each("bedding", "joint", "fold_axis")
@@ -33,7 +20,7 @@ test "the result that's sent follows Kamb's rule, and has the plain model's coun
     team = found_team(ann)
     dataset = path_of(team, upload(ann, team, "dip_direction,dip\n{rows}", "15", kind))
     await_done(ann, dataset)
-    found = json.try_decode<Result>(ann.get("{dataset}/result").body) else panic("it's a result")
+    found = result_of(ann, dataset)
 
     expect found.parameters == Parameters {
       reading_count: 91,
@@ -48,7 +35,7 @@ test "the result that's sent follows Kamb's rule, and has the plain model's coun
       expect node.count == model.count(pairs, kind != "fold_axis", node.trend, node.plunge)
     }
 
-    peak = found.nodes.map(node => node.count).max() else 0
+    peak = found.counts().max() else 0
     expect found.levels.size == peak * 100 / 273
     for i, level in found.levels {
       expect level == Level { sigmas: i + 1, count: F64((i + 1) * 273) / 100.0 }
@@ -168,8 +155,8 @@ test "two datasets are compared node by node, each in its own sigmas" {
     team = found_team(ann)
 
     // Sigma is 1.5 for the nine flat beds, and 2 for the eighteen upright ones.
-    flat = contoured(ann, team, "dip_direction,dip\n{"0,0\n".repeat(9)}", "90")
-    upright = upload(ann, team, "dip_direction,dip\n{"0,90\n".repeat(18)}", "90")
+    flat = contoured(ann, team, file_of([(9, "0,0")]), "90")
+    upright = upload(ann, team, file_of([(18, "0,90")]), "90")
     await_done(ann, path_of(team, upright))
 
     both = ann.get("{flat}/compare/{upright.text_at("id")}")

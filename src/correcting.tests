@@ -1,13 +1,13 @@
 // Scenes in which datasets are corrected after they've been submitted.
-import json { Json }
 import tasks
 import server/scenarios { TestClient, anonymous, checkpoint, kill, set_disk_fault, start, wait }
 import ./clients {
-  add_member, await_done, contoured, create_key, end_day, found_team, id_of, jobs_run, path_of,
-  sign_up, tablet_with, upload,
+  add_member, await_done, contoured, create_key, end_day, file_of, found_team, id_of, jobs_run,
+  path_of, sign_up, tablet_with, upload,
 }
-import ./main
-import ./seen { Picture }
+import ./replies { Node, Result, picture_of, result_of }
+import ./scenes { with_server }
+import ./seen
 
 with scenarios
 
@@ -15,7 +15,7 @@ with scenarios
 data Crew { team: Text, lead: TestClient, bo: TestClient, cy: TestClient }
 
 fn with_crew(scene: fn(Crew)) {
-  scenarios.run(main.main, () => {
+  with_server(() => {
     (lead, bo, cy) = (sign_up("ann"), sign_up("bo"), sign_up("cy"))
     team = found_team(lead)
     for member in [bo, cy] { _ = add_member(lead, team, member) }
@@ -23,11 +23,9 @@ fn with_crew(scene: fn(Crew)) {
   })
 }
 
-fn file_of(times: Int, row: Str) -> Text { "dip_direction,dip\n{"{row}\n".repeat(times)}" }
-
 // Returns the path of a finished dataset of beds that are all alike, at spacing 90.
 fn Crew.beds(self, times: Int, row: Str, name: Str = "Ridge") -> Text {
-  dataset = path_of(@team, upload(@bo, @team, file_of(times, row), "90", name: name))
+  dataset = path_of(@team, upload(@bo, @team, file_of([(times, row)]), "90", name: name))
   await_done(@bo, dataset)
   dataset
 }
@@ -38,19 +36,8 @@ fn Crew.correct(self, dataset: Str, body: Str) {
   await_done(@bo, dataset)
 }
 
-data Level is Json { sigmas: Int }
-data Node is Json { trend: F64, plunge: F64, count: Int }
-data Result is Json { levels: List<Level>, nodes: List<Node> }
-
-fn result_of(member: TestClient, dataset: Str) -> Result {
-  json.try_decode<Result>(member.get("{dataset}/result").body) else panic("it's a result")
-}
-
-// The counts at spacing 90 are those of north, east, south, west and the center.
-fn Result.counts(self) -> List<Int> { @nodes.map(node => node.count) }
-
-fn picture_of(member: TestClient, dataset: Str) -> seen.Net {
-  Picture(member.get("{dataset}/net.svg?dots=1").body).nets[0]
+fn net_of(member: TestClient, dataset: Str) -> seen.Net {
+  picture_of(member, dataset, "?dots=1").nets[0]
 }
 
 test "a new name shows everywhere, and leaves all else as it was" {
@@ -74,7 +61,7 @@ test "a new name shows everywhere, and leaves all else as it was" {
     expect bo.get("{team}/datasets").json_at("datasets.0") == renamed.body
     expect bo.get("{team}/upload").contains("<td>Ridge</td>")
     expect bo.get("{ridge}/view").contains("<h1>Ridge</h1>")
-    expect picture_of(bo, ridge).caption()[0] == "Ridge"
+    expect net_of(bo, ridge).caption()[0] == "Ridge"
     expect bo.get("{ridge}/result").body == result.replace("Rigde", "Ridge")
     wait(1m)
     expect jobs_run(since) == 0
@@ -161,7 +148,7 @@ test "a new spacing gives the same dataset a new grid" {
     _ = crew.beds(2, "0,0")
     listed = bo.get("{team}/datasets")
     expect result_of(bo, beds).counts() == [0, 0, 0, 0, 16]
-    expect picture_of(bo, beds).caption().has("Coarse grid")
+    expect net_of(bo, beds).caption().has("Coarse grid")
 
     wait(1m)
     crew.correct(beds, `{"spacing": 45}`)
@@ -174,7 +161,7 @@ test "a new spacing gives the same dataset a new grid" {
       ]
     expect bo.get("{beds}/result").text_at("parameters.sigma") == "1.92"
     expect found.levels.map(level => level.sigmas) == [1, 2, 3, 4, 5, 6, 7, 8]
-    expect picture_of(bo, beds).caption()[1..] == [
+    expect net_of(bo, beds).caption()[1..] == [
       "16 bedding readings, spacing 45°",
       "Interval 1 σ, peak 8.3 σ",
       "Equal area, lower hemisphere",
@@ -200,8 +187,8 @@ test "a new kind reads the same two numbers as that kind does" {
     crew.correct(hinges, `{"kind": "fold_axis", "name": "Hinges"}`)
     expect result_of(bo, hinges).counts() == [0, 6, 0, 6, 0]
     expect bo.get("{hinges}/readings.csv").body == readings
-    expect picture_of(bo, hinges).dots == List.filled(6, (1.0, 0.0))
-    expect picture_of(bo, hinges).caption()[..2] == ["Hinges", "6 fold axis readings, spacing 90°"]
+    expect net_of(bo, hinges).dots == List.filled(6, (1.0, 0.0))
+    expect net_of(bo, hinges).caption()[..2] == ["Hinges", "6 fold axis readings, spacing 90°"]
     expect bo.get("{team}/upload").contains("<td>Hinges</td><td>fold_axis</td>")
   })
 }
@@ -256,7 +243,7 @@ test "beds that become joints keep their result, and no job runs" {
     details = crew.bo.get(ridge).body
     since = checkpoint()
     expect crew.bo.patch(ridge, `{"kind": "joint"}`).body == details.replace("bedding", "joint")
-    expect picture_of(crew.bo, ridge).caption()[1] == "9 joint readings, spacing 90°"
+    expect net_of(crew.bo, ridge).caption()[1] == "9 joint readings, spacing 90°"
     wait(1m)
     expect jobs_run(since) == 0
   })
@@ -302,7 +289,7 @@ test "a watcher is told of a name that's changed straight back" {
 
 // Returns the result of six readings 90/0 that are uploaded to another team with these values.
 fn Crew.uploaded_result(self, kind: Str, spacing: Str) -> Result {
-  result_of(@cy, contoured(@cy, found_team(@cy), file_of(6, "90,0"), spacing, kind))
+  result_of(@cy, contoured(@cy, found_team(@cy), file_of([(6, "90,0")]), spacing, kind))
 }
 
 test "corrections that are sent at once each change their own field" {
@@ -357,7 +344,8 @@ test "a correction that races a deletion doesn't bring the dataset back" {
 
     // Neither result is left behind.
     for spacing in ["90", "45"] {
-      expect upload(crew.bo, crew.team, file_of(9, "0,0"), spacing).text_at("status") == "queued"
+      expect upload(crew.bo, crew.team, file_of([(9, "0,0")]), spacing).text_at("status")
+        == "queued"
     }
   })
 }

@@ -2,26 +2,15 @@
 import json { Json }
 import server/scenarios { TestClient, anonymous, checkpoint, kill, set_disk_fault, start, wait }
 import ./clients {
-  add_member, await_done, contoured, create_key, found_team, id_of, path_of, sign_up, tablet_with,
-  three_beds, upload,
+  add_member, await_done, contoured, create_key, file_of, found_team, id_of, jobs_run, path_of,
+  sign_up, tablet_with, three_beds, upload,
 }
-import ./main
 import ./plane { Spot }
-import ./seen { Picture, white }
+import ./replies { picture_of, values_after }
+import ./scenes { with_team }
+import ./seen { white }
 
 with scenarios
-
-// Plays a scene with a lead and their team's path.
-fn with_team(scene: fn(TestClient, Str)) {
-  scenarios.run(main.main, () => {
-    ann = sign_up("ann")
-    scene(ann, found_team(ann))
-  })
-}
-
-fn file_of(rows: [(Int, Str)]) -> Text {
-  "dip_direction,dip\n" + rows.map(((times, row)) => "{row}\n".repeat(times)).join("")
-}
 
 fn flat_beds(ann: TestClient, team: Str) -> Text {
   contoured(ann, team, file_of([(9, "0,0")]), "90")
@@ -39,8 +28,8 @@ fn fold_axes(ann: TestClient, team: Str, times: Int) -> Text {
   contoured(ann, team, file_of([(times, "45,35")]), "90", "fold_axis")
 }
 
-data Level is Json { sigmas: Int, count: F64, lines: List<List<Spot>> }
-data Lines is Json { interval: Int, levels: List<Level> }
+data LevelLines is Json { sigmas: Int, count: F64, lines: List<List<Spot>> }
+data Lines is Json { interval: Int, levels: List<LevelLines> }
 
 fn lines_of(member: TestClient, dataset: Str, query: Str = "") -> Lines {
   json.try_decode<Lines>(member.get("{dataset}/contours{query}").body) else panic("it has lines")
@@ -112,12 +101,6 @@ test "levels that every node reaches have no lines, and a grid that misses all h
     expect one.sigmas() == [1, 2, 3] and one.levels.all(level => level.lines.is_empty())
     expect ann.get("{fold_axes(ann, team, 100)}/contours").body == `{"interval":1,"levels":[]}`
   })
-}
-
-fn picture_of(member: TestClient, dataset: Str, query: Str = "") -> Picture {
-  reply = member.get("{dataset}/net.svg{query}")
-  expect reply.status() == 200 and reply.header("content-type").starts_with("image/svg+xml")
-  Picture(reply.body)
 }
 
 test "a picture has the same lines, with north up, east right and level 3 dashed" {
@@ -275,13 +258,8 @@ test "datasets that share a result each have their own name, as text" {
     }
 
     wait(1m)
-    expect not since.log_lines().any(line => line.contains("contoured"))
+    expect jobs_run(since) == 0
   })
-}
-
-// Returns each value that follows `opening` in a page, up to its closing quote.
-fn values_after(page: Str, opening: Str) -> List<Text> {
-  page.split_text(opening).list()[1..].map(rest => rest.cut('"').0.replace("&amp;", "&"))
 }
 
 fn offered(page: Str) -> List<Text> {
@@ -353,7 +331,7 @@ test "drawing queues no job and changes no result, and is the same after a resta
     expect routes.map(route => ann.get("{beds}/{route}").body) == before
     wait(1m)
     expect ann.get("{beds}/result").body == result
-    expect not since.log_lines().any(line => line.contains("contoured"))
+    expect jobs_run(since) == 0
   })
 }
 

@@ -8,8 +8,8 @@ import ./clients {
   add_member, await_done, contoured, create_key, end_day, tablet_with, found_team, id_of, log_in,
   path_of, sign_up, three_beds, upload,
 }
-
-fn with_server(scenario: fn()) { scenarios.run(main, scenario) }
+import ./replies { dataset_count }
+import ./scenes { with_server }
 
 test "a session lasts from logging in to logging out" with scenarios {
   with_server(() => {
@@ -97,7 +97,7 @@ test "a bad upload says what's wrong, and saves nothing" with scenarios {
     expect upload(ann, team, three_beds, kind: "fault").text_at("field") == "kind"
     expect upload(ann, team, "{three_beds}10,95\n").text_at("message").contains("line 5")
     expect upload(ann, team, "dip_direction,dip\n").status() == 400
-    expect ann.get("{team}/datasets").int_at("datasets.size") == 0
+    expect dataset_count(ann, team) == 0
   })
 }
 
@@ -129,7 +129,7 @@ test "a lone CR refuses a file even between quotes, and CR LF doesn't" with scen
       expect reply.status() == 400 and reply.text_at("message").contains("line 2")
     }
 
-    expect ann.get("{team}/datasets").int_at("datasets.size") == 0
+    expect dataset_count(ann, team) == 0
 
     accepted = upload(ann, team, "dip_direction,dip,note\r\n120,30,\"a, b\"\r\n130,40,x\n")
     expect ann.get("{path_of(team, accepted)}/readings.csv").body.lines()
@@ -173,7 +173,7 @@ test "a tablet that retries under one idempotency key adds one dataset" with sce
     team = found_team(ann)
     tablet = tablet_with("ann", create_key(ann, team)).with_header("idempotency-key", "monday")
     expect end_day(tablet).text_at("id") == end_day(tablet).text_at("id")
-    expect ann.get("{team}/datasets").int_at("datasets.size") == 1
+    expect dataset_count(ann, team) == 1
   })
 }
 

@@ -1,22 +1,17 @@
 // Scenes in which requests are sent again under an idempotency key.
 import tasks
 import server/scenarios { Reply, TestClient, kill, power_loss, start, wait }
-import ./clients { add_member, create_key, found_team, id_of, path_of, post_form, sign_up, upload }
-import ./main
+import ./clients {
+  add_member, create_key, found_team, id_of, path_of, post_form, sign_up, under, upload,
+}
+import ./replies { dataset_count }
+import ./scenes { with_server }
 import ./team { Role }
 
 with scenarios
 
-fn with_server(scene: fn()) { scenarios.run(main.main, scene) }
-
-fn under(key: Str, member: TestClient) -> TestClient { member.with_header("idempotency-key", key) }
-
 fn upload_row(member: TestClient, team: Str, row: Str, spacing: Str = "10") -> Reply {
   upload(member, team, "dip_direction,dip\n{row}\n", spacing, name: "Mon")
-}
-
-fn dataset_count(member: TestClient, team: Str) -> Int {
-  member.get("{team}/datasets").int_at("datasets.size")
 }
 
 fn is_conflict(reply: Reply, code: Str) -> Bool {

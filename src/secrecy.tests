@@ -6,11 +6,9 @@ import ./clients {
   add_member, await_done, contoured, create_key, found_team, path_of, sign_up, tablet_with,
   three_beds, upload,
 }
-import ./main
+import ./scenes { with_server }
 
 with scenarios
-
-fn with_server(scene: fn()) { scenarios.run(main.main, scene) }
 
 const other_beds = "dip_direction,dip\n0,0\n10,5\n200,60\n210,65\n"
 

@@ -1,11 +1,14 @@
 // Two teams submit, correct and delete datasets in generated orders, and the server is compared
 // with a plain list. What the list expects of one team never depends on the other's entries.
-import json { Json }
+import json
 import tasks
 import server/scenarios { Reply, TestClient, checkpoint, power_loss, start, wait }
-import ./clients { create_key, end_day, found_team, id_of, path_of, sign_up, tablet_with, upload }
-import ./main
+import ./clients {
+  create_key, end_day, found_team, id_of, jobs_run, path_of, sign_up, tablet_with, upload,
+}
 import ./model
+import ./replies { result_of }
+import ./scenes { with_server }
 
 with scenarios
 
@@ -31,14 +34,10 @@ fn Sample.send(self, member: TestClient, team: Str) -> Reply {
   upload(member, team, "dip_direction,dip\n{@rows.replace(" ", "\n")}", "{@spacing}", @kind)
 }
 
-data Parameters is Json { reading_count: Int, spacing: Int }
-data Node is Json { trend: F64, plunge: F64, count: Int }
-data Result is Json { parameters: Parameters, nodes: List<Node> }
-
 fn expect_own_result(member: TestClient, dataset: Str, sample: Sample) {
-  found = json.try_decode<Result>(member.get("{dataset}/result").body) else panic("it's a result")
+  found = result_of(member, dataset)
   pairs = sample.pairs()
-  expect found.parameters == Parameters { reading_count: pairs.size, spacing: sample.spacing }
+  expect found.parameters.reading_count == pairs.size and found.parameters.spacing == sample.spacing
   expect found.nodes.size == if sample.spacing == 90 { 4 + 1 } else { 12 + 12 + 8 + 1 }
 
   rows = member.get("{dataset}/grid.csv").body
@@ -62,7 +61,7 @@ type Actions = List<Action> where it.size <= 12
 data Entry { side: Side, path: Text, sample: Sample }
 
 fn play(actions: [Action]) {
-  scenarios.run(main.main, () => {
+  with_server(() => {
     leads = [sign_up("ann"), sign_up("bo")]
     teams = leads.map(lead => found_team(lead))
     tablets = List.filled_by(2, i => tablet_with(leads[i].name, create_key(leads[i], teams[i])))
@@ -104,7 +103,7 @@ fn play(actions: [Action]) {
       wait(1s)
     }
 
-    expect since.log_lines().count(line => line.contains("contoured")) == jobs
+    expect jobs_run(since) == jobs
     for entry in entries {
       expect_own_result(leads[entry.side], entry.path, entry.sample)
     }
@@ -148,7 +147,7 @@ test "a corrected dataset joins a twin, leaves it its result, and takes its own 
 }
 
 test "teams that share the workers at the same moment each get their own counts" {
-  scenarios.run(main.main, () => {
+  with_server(() => {
     ann = sign_up("ann")
     sent = [Sample.beds, :as_lines, :repeated].map(sample => (found_team(ann), sample))
     datasets = simulate(only: [], () => {

@@ -5,9 +5,10 @@ import server/scenarios {
 }
 import ./clients {
   add_member, await_done, contoured, create_key, end_day, found_team, path_of, sign_up, tablet_with,
-  three_beds,
+  three_beds, under,
 }
 import ./main
+import ./scenes { with_server }
 
 const granite = "granite-and-gneiss"
 
@@ -27,7 +28,7 @@ fn found_with_json(client: TestClient, code: Str) -> Reply {
 }
 
 test "with no team code, anyone founds a team, and a code is ignored" with scenarios {
-  scenarios.run(main.main, () => {
+  with_server(() => {
     ann = sign_up("ann")
     expect ann.post("/teams", `{"name":"Moine"}`).status() == 201
     expect found_with(ann, "anything").status() == 201
@@ -38,7 +39,7 @@ test "with no team code, anyone founds a team, and a code is ignored" with scena
 test "only the exact code founds a team, and it's never shown, logged or saved" with scenarios {
   with_code(() => {
     since = checkpoint()
-    bob = sign_up("bob").with_header("idempotency-key", "first")
+    bob = under("first", sign_up("bob"))
     expect found_with(anonymous(), granite).status() == 401
     expect anonymous().post("/teams", `{"name":"Lewisian"}`).status() == 401
 
@@ -72,7 +73,7 @@ test "only the exact code founds a team, and it's never shown, logged or saved" 
 }
 
 test "setting or changing the code affects nothing but founding" with scenarios {
-  scenarios.run(main.main, () => {
+  with_server(() => {
     ann = sign_up("ann")
     team = found_team(ann)
     tablet = tablet_with("ann", create_key(ann, team))
