@@ -1,8 +1,8 @@
-// Scenes in a browser: signing out, and the pages that show refusals.
+// Scenes in a browser: signing in and out, and the pages that show refusals.
 import server/scenarios { BrowserClient, Reply, TestClient, anonymous, as_user, set_disk_fault }
-import ./clients { contoured, id_of, in_browser, sign_up, three_beds, under, upload }
+import ./clients { await_done, contoured, id_of, in_browser, sign_up, three_beds, under, upload }
 import ./replies { values_after }
-import ./scenes { with_team }
+import ./scenes { with_server, with_team }
 
 with scenarios
 
@@ -31,6 +31,26 @@ fn refused(client: TestClient, status: Int, send: fn(TestClient) -> Reply) -> Re
   expect page.contains(plain.text_at("message")) and page.body.contains(`<a href="/">`)
   expect has_sign_in_form(page) == (status == 401)
   page
+}
+
+test "a browser signs in, posts the upload form, and is shown the download" {
+  with_server(() => {
+    ann = sign_up("ann")
+    team = "/teams/{ann.post("/teams", `{"name":"<Moine>"}`).text_at("id")}"
+    var browser = anonymous().with_header("accept", "text/html,*/*;q=0.8").with_cookies()
+    expect browser.get("/").contains(`action="/login"`)
+    expect browser.post("/login", "name=ann&password=ann+password").contains("{team}/upload")
+
+    posted = upload(ann.with_header("accept", "text/html,*/*;q=0.8"), team, three_beds)
+    expect posted.status() == 303 and posted.header("location") == "{team}/upload"
+    dataset = "{team}/datasets/{ann.get("{team}/datasets").text_at("datasets.0.id")}"
+    await_done(ann, dataset)
+    shown = browser.get("{team}/upload").body
+    expect shown.contains("<h1>&lt;Moine&gt;</h1>") and shown.contains("{dataset}/grid.csv")
+
+    // Another site's form can't use the cookie.
+    expect browser.post_cross_site("/logout", "").status() == 403
+  })
 }
 
 test "the button on each page signs out just that browser" {

@@ -7,17 +7,23 @@ import ./clients {
 }
 import ./model
 import ./replies { Level, Parameters, result_of }
-import ./scenes { with_server }
+import ./scenes { with_server, with_team }
 
 with scenarios
+
+test "an upload is queued at once, and contoured in the background" {
+  with_team((ann, team) => {
+    submitted = upload(ann, team, three_beds)
+    expect submitted.status() == 201 and submitted.text_at("status") == "queued"
+    await_done(ann, path_of(team, submitted))
+  })
+}
 
 test "the result that's sent follows Kamb's rule, and has the plain model's counts" {
   kind = each("bedding", "joint", "fold_axis")
   pairs = List.filled_by(91, i => (F64(i * 37 % 140), F64(i * 15 % 105)))
   rows = pairs.map(((direction, dip)) => "{direction},{dip}\n").join("")
-  with_server(() => {
-    ann = sign_up("ann")
-    team = found_team(ann)
+  with_team((ann, team) => {
     dataset = path_of(team, upload(ann, team, "dip_direction,dip\n{rows}", "15", kind))
     await_done(ann, dataset)
     found = result_of(ann, dataset)
@@ -46,9 +52,7 @@ test "the result that's sent follows Kamb's rule, and has the plain model's coun
 // All but one of the readings are on the edge of the node's circle, and the last is a millionth of
 // a degree past it. The edge is exact for 3, 9 and 63 readings, and within 1e-16 for 1,000.
 test "an uploaded reading on the circle's edge counts once, and the next one out doesn't" {
-  with_server(() => {
-    ann = sign_up("ann")
-    team = found_team(ann)
+  with_team((ann, team) => {
     for (size, node, on_edge, past_edge) in [
       (3, "0,0,", "60,60", "60,60.000001"),
       (9, "0,40,", "180,20", "180,20.000001"),
@@ -150,10 +154,7 @@ test "one team's backlog doesn't hold up another team, and outlasts a power loss
 }
 
 test "two datasets are compared node by node, each in its own sigmas" {
-  with_server(() => {
-    ann = sign_up("ann")
-    team = found_team(ann)
-
+  with_team((ann, team) => {
     // Sigma is 1.5 for the nine flat beds, and 2 for the eighteen upright ones.
     flat = contoured(ann, team, file_of([(9, "0,0")]), "90")
     upright = upload(ann, team, file_of([(18, "0,90")]), "90")
@@ -177,10 +178,7 @@ test "two datasets are compared node by node, each in its own sigmas" {
 }
 
 test "the grid, the levels and the readings download as spreadsheets" {
-  with_server(() => {
-    ann = sign_up("ann")
-    team = found_team(ann)
-
+  with_team((ann, team) => {
     // Sigma is 0.75, and the circle's radius is 75.5 degrees.
     dataset = contoured(ann, team, "dip_direction,dip\n90,90\n100,80.25\n0,0\n", "90")
     grid = ann.get("{dataset}/grid.csv")
@@ -247,9 +245,7 @@ test "a submitter or a lead deletes a dataset, and a shared result stays until t
 }
 
 test "a dataset is contoured even if its twin is deleted while their job is under way" {
-  with_server(() => {
-    ann = sign_up("ann")
-    team = found_team(ann)
+  with_team((ann, team) => {
     since = checkpoint()
     again = simulate(only: [], () => {
       first = path_of(team, upload(ann, team, three_beds))

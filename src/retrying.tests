@@ -2,10 +2,11 @@
 import tasks
 import server/scenarios { Reply, TestClient, kill, power_loss, start, wait }
 import ./clients {
-  add_member, create_key, found_team, id_of, path_of, post_form, sign_up, under, upload,
+  add_member, create_key, end_day, found_team, id_of, path_of, post_form, sign_up, tablet_with,
+  under, upload,
 }
 import ./replies { dataset_count }
-import ./scenes { with_server }
+import ./scenes { with_server, with_team }
 import ./team { Role }
 
 with scenarios
@@ -81,9 +82,7 @@ test "a refused upload leaves its key, and ten at once under it add one dataset"
 }
 
 test "a retry is sent on to the team's page just if it prefers HTML" {
-  with_server(() => {
-    ann = sign_up("ann")
-    team = found_team(ann)
+  with_team((ann, team) => {
     script = under("u1", ann)
     for _ in 0..2 {
       posted = upload_row(script.with_header("accept", "text/html"), team, "120,30")
@@ -95,9 +94,7 @@ test "a retry is sent on to the team's page just if it prefers HTML" {
 }
 
 test "a retry doesn't bring back a deleted dataset, until its day is over" {
-  with_server(() => {
-    ann = sign_up("ann")
-    team = found_team(ann)
+  with_team((ann, team) => {
     first = upload_row(under("u1", ann), team, "120,30")
     expect ann.delete(path_of(team, first)).status() == 204
 
@@ -199,15 +196,21 @@ test "a key is for just one upload, until a day has passed" {
 // Each run has a different crash, power loss, full disk, failed sync or lost reply.
 test "whatever fails, a retry of an upload ends with one dataset, and has its id" {
   set_time_limit(5m)
-  with_server(() => {
-    ann = sign_up("ann")
-    team = found_team(ann)
+  with_team((ann, team) => {
     script = under("u1", ann)
     first = simulate(() => upload_row(script, team, "120,30", spacing: "90"))
     retry = upload_row(script, team, "120,30", spacing: "90")
     expect retry.status() == 201 and dataset_count(ann, team) == 1
     expect ann.get(path_of(team, retry)).status() == 200
     if first.end is :status(201) { expect retry.body == first.body }
+  })
+}
+
+test "a tablet that retries under one idempotency key adds one dataset" {
+  with_team((ann, team) => {
+    tablet = under("monday", tablet_with("ann", create_key(ann, team)))
+    expect end_day(tablet).text_at("id") == end_day(tablet).text_at("id")
+    expect dataset_count(ann, team) == 1
   })
 }
 
