@@ -136,6 +136,21 @@ test "a form's refusal is a page, whichever check makes it" {
   })
 }
 
+test "a net's page shows a bad interval above its form, but bad dots are refused first" {
+  with_net((ann, _, dataset) => {
+    options_form = `<form method="get"`
+    for client in [ann, in_browser(ann)] {
+      page = client.get("{dataset}/view?interval=0")
+      expect page.status() == 400
+      for part in ["Not drawn", options_form, sign_out_button] { expect page.body.contains(part) }
+    }
+
+    path = "{dataset}/view?interval=0&dots=yes"
+    expect ann.get(path).text_at("message") == "dots must be 1, or empty"
+    expect not refused(ann, 400, it => it.get(path)).body.contains(options_form)
+  })
+}
+
 test "the routes for programs refuse with JSON, even in a browser" {
   with_net((_, team, dataset) => {
     for path in ["/me", "/teams", "{team}/datasets", dataset, "{dataset}/result", "/nowhere"] {

@@ -362,6 +362,20 @@ test "only the team sees a net, and only while its dataset exists" {
   })
 }
 
+test "only a repeated option is refused before the team is looked at, and /contours has just one" {
+  with_team((ann, team) => {
+    (beds, xan) = (flat_beds(ann, team), sign_up("xan"))
+    expect ann.get("{beds}/contours?dots=yes&beside=x").body == ann.get("{beds}/contours").body
+    expect xan.get("{beds}/net.svg?dots=yes").status() == 404
+
+    repeated = xan.get("{beds}/net.svg?dots=1&dots=1")
+    expect repeated.status() == 400
+    expect repeated.text_at("message") == "dots: it was sent more than once"
+    made_up = "/teams/{"0".repeat(32)}/datasets/{"1".repeat(32)}"
+    expect repeated.body == xan.get("{made_up}/net.svg?dots=1&dots=1").body
+  })
+}
+
 const routes_with_beside: [Str] = ["net.svg", "view"]
 
 test "only a dataset of the same team can be beside one" {

@@ -38,6 +38,17 @@ test "a file has to say which column is which" {
 
 expect refusal("") == "the file is empty"
 
+fn with_columns(count: Int) -> Text {
+  others = ",x".repeat(count - 2)
+  "dip_direction,dip{others}\n120,30{others}\n"
+}
+
+expect refusal(with_columns(1_000)) == "accepted"
+expect refusal(with_columns(1_001)) == "a row has too many cells, on line 1"
+
+expect refusal("dip_direction,dip,note\n120,30,6\" bed\n130,40,8\" bed\n")
+  == "an unquoted cell contains a quote, on line 2"
+
 test "what's written is read back" (readings: List<Reading>) {
   rows = readings.map(reading => "{reading.dip},{reading.dip_direction}\n")
   expect parse("dip,dip_direction\n{rows.join("")}", :joint) == readings

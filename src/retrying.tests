@@ -2,8 +2,8 @@
 import tasks
 import server/scenarios { Reply, TestClient, kill, power_loss, start, wait }
 import ./clients {
-  add_member, create_key, end_day, found_team, id_of, path_of, post_form, sign_up, tablet_with,
-  under, upload,
+  add_member, create_key, end_day, file_of, found_team, id_of, path_of, post_form, sign_up,
+  tablet_with, under, upload,
 }
 import ./replies { dataset_count }
 import ./scenes { with_server, with_team }
@@ -12,7 +12,7 @@ import ./team { Role }
 with scenarios
 
 fn upload_row(member: TestClient, team: Str, row: Str, spacing: Str = "10") -> Reply {
-  upload(member, team, "dip_direction,dip\n{row}\n", spacing, name: "Mon")
+  upload(member, team, file_of([(1, row)]), spacing, name: "Mon")
 }
 
 fn is_conflict(reply: Reply, code: Str) -> Bool {
@@ -103,6 +103,22 @@ test "a retry doesn't bring back a deleted dataset, until its day is over" {
     expect dataset_count(ann, team) == 0
     wait(2m)
     expect upload_row(under("u1", ann), team, "120,30").text_at("id") != first.text_at("id")
+  })
+}
+
+test "a retry is compared with the first upload, and not with its corrected dataset" {
+  with_team((ann, team) => {
+    first = upload_row(under("u1", ann), team, "120,30")
+    dataset = path_of(team, first)
+    expect ann.patch(dataset, `{"name":"Ridge","spacing":5}`).status() == 200
+
+    retry = upload_row(under("u1", ann), team, "120,30")
+    expect retry.status() == 201 and retry.body == first.body
+    expect retry.text_at("name") == "Mon" and retry.int_at("spacing") == 10
+
+    as_corrected = upload(under("u1", ann), team, file_of([(1, "120,30")]), "5", name: "Ridge")
+    expect is_conflict(as_corrected, "key_reused")
+    expect ann.get(dataset).text_at("name") == "Ridge" and ann.get(dataset).int_at("spacing") == 5
   })
 }
 
@@ -211,6 +227,26 @@ test "a tablet that retries under one idempotency key adds one dataset" {
     tablet = under("monday", tablet_with("ann", create_key(ann, team)))
     expect end_day(tablet).text_at("id") == end_day(tablet).text_at("id")
     expect dataset_count(ann, team) == 1
+  })
+}
+
+fn send_axis(tablet: TestClient, reading: Str) -> Reply {
+  tablet.post(
+    "/tablet/datasets",
+    `{"name":"Mon","kind":"fold_axis","spacing":90,"readings":[` + reading + "]}",
+  )
+}
+
+test "a tablet's refused submission leaves its key, and its accepted one uses it up" {
+  with_team((ann, team) => {
+    tablet = under("m", tablet_with("ann", create_key(ann, team)))
+    refused = send_axis(tablet, `{"dip_direction":360,"dip":20,"trend":360}`)
+    expect refused.status() == 400 and refused.text_at("field") == "readings[0].trend"
+
+    accepted = send_axis(tablet, `{"dip_direction":360,"dip":20}`)
+    expect accepted.status() == 201
+    expect ann.get("{path_of(team, accepted)}/readings.csv").body.lines()[1..] == ["0,20"]
+    expect is_conflict(send_axis(tablet, `{"dip_direction":10,"dip":20}`), "key_reused")
   })
 }
 

@@ -39,3 +39,26 @@ test "a key ends when its maker stops being a lead" {
     expect clients.create_key(bo, team).status() == 403
   })
 }
+
+test "only a lead lists the keys, which aren't shown again, and making one needs the password" {
+  with_team((ann, team) => {
+    (bob, xan) = (sign_up("bob"), sign_up("xan"))
+    _ = add_member(ann, team, bob)
+    key = clients.create_key(ann, team)
+    listed = ann.get("{team}/keys")
+    expect listed.text_at("keys.0.id") == key.text_at("id")
+    expect listed.text_at("keys.0.label") == "ann's tablet"
+    expect not listed.contains(key.text_at("key"))
+
+    bobs = bob.get("{team}/keys")
+    expect bobs.status() == 403 and bobs.text_at("error") == "not_a_lead"
+    expect xan.get("{team}/keys").status() == 404
+
+    for body in [`{"label":"Spare","password":"not her password"}`, `{"label":"Spare"}`] {
+      refused = ann.post("{team}/keys", body)
+      expect refused.status() == 403 and refused.text_at("error") == "bad_password"
+    }
+
+    expect ann.get("{team}/keys").int_at("keys.size") == 1
+  })
+}

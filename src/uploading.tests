@@ -1,7 +1,9 @@
 // Scenes in which files are uploaded, refused and listed.
 import server/scenarios { kill, start }
-import ./clients { add_member, contoured, found_team, path_of, sign_up, three_beds, upload }
-import ./replies { dataset_count }
+import ./clients {
+  add_member, contoured, file_of, found_team, path_of, post_form, sign_up, three_beds, upload,
+}
+import ./replies { dataset_count, table_rows }
 import ./scenes { with_server, with_team }
 
 with scenarios
@@ -70,5 +72,43 @@ test "a lone CR refuses a file even between quotes, and CR LF doesn't" {
     accepted = upload(ann, team, "dip_direction,dip,note\r\n120,30,\"a, b\"\r\n130,40,x\n")
     expect ann.get("{path_of(team, accepted)}/readings.csv").body.lines()
       == ["dip_direction,dip", "120,30", "130,40"]
+  })
+}
+
+test "a form's first bad part is the one that's named" {
+  with_team((ann, team) => {
+    file = file_of([(1, "120,95")])
+    for (name, kind, spacing, field) in [
+      (" ", "fault", "0", "name"),
+      ("Mon", "fault", "0", "kind"),
+      ("Mon", "bedding", "0", "spacing"),
+    ] {
+      refused = upload(ann, team, file, spacing, kind, name)
+      expect refused.status() == 400 and refused.text_at("field") == field
+    }
+
+    expect upload(ann, team, file).text_at("message")
+      == "line 2 needs a dip direction of 0 to 360 and a dip of 0 to 90"
+
+    no_file =
+      post_form(ann, team, [:field("name", "Mon"), :field("kind", "joint"), :field("spacing", "5")])
+    expect no_file.status() == 400 and no_file.text_at("message") == "file: is needed"
+  })
+}
+
+test "the list has 50 datasets to a page or up to 200, and the team's table has 50" {
+  with_team((ann, team) => {
+    for i in 1..=51 { _ = upload(ann, team, three_beds, "90", name: "{i}") }
+    first = ann.get("{team}/datasets")
+    expect first.int_at("datasets.size") == 50
+    for i in 0..50 { expect first.text_at("datasets.{i}.name") == "{51 - i}" }
+
+    last = ann.get("{team}/datasets?from={first.text_at("next")}")
+    expect last.int_at("datasets.size") == 1 and last.text_at("datasets.0.name") == "1"
+    expect last.json_at("next") == "null"
+
+    expect [200, 0, 201].map(limit => ann.get("{team}/datasets?limit={limit}").status())
+      == [200, 400, 400]
+    expect table_rows(ann, team).size == 50
   })
 }
