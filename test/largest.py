@@ -22,7 +22,19 @@ BUSY_TEAMS = 2 * WORKERS
 NEARLY_MAX_BODY = 19_900_000
 UNNOTICED_WAIT = 0.03
 FORM_TYPE = "multipart/form-data; boundary=edge"
+PASSWORD = "a long password"
 SVG = "{http://www.w3.org/2000/svg}"
+
+
+class Server:
+    def start(self, **settings):
+        program, environment = os.environ["PROGRAM"], {**os.environ, **settings}
+        self.process = subprocess.Popen([program], stdout=subprocess.PIPE, env=environment)
+        assert self.process.stdout.readline(), "the server didn't start"
+
+    def kill(self):
+        self.process.kill()
+        self.process.wait()
 
 
 class Client:
@@ -80,11 +92,25 @@ def rows_of(readings, note=""):
     return "".join(f"{direction},{dip},{note}\n" for direction, dip in readings)
 
 
-def start(**settings):
-    environment = {**os.environ, **settings}
-    server = subprocess.Popen([os.environ["PROGRAM"]], stdout=subprocess.PIPE, env=environment)
-    assert server.stdout.readline(), "the server didn't start"
-    return server
+def day_of(readings, name="Monday", spacing=1):
+    """Returns what a tablet sends."""
+    sent = [{"dip_direction": direction, "dip": dip} for direction, dip in readings]
+    return {"name": name, "kind": "bedding", "spacing": spacing, "readings": sent}
+
+
+def upload_at_once(client, teams, files):
+    with concurrent.futures.ThreadPoolExecutor(len(teams)) as pool:
+        return list(pool.map(lambda team, file: client.upload(team, file, 1), teams, files))
+
+
+def check_small_job_overtakes(server, client, large, quiet_team, readings):
+    """After a kill, the unfinished jobs all start again together."""
+    server.kill()
+    server.start()
+    unfinished = [dataset for dataset in large if client.get(dataset)["status"] != "done"]
+    assert len(unfinished) > WORKERS, "there's too little work to test fairness"
+    client.await_done(client.upload(quiet_team, rows_of(readings), 5))
+    assert all(client.get(dataset)["status"] == "running" for dataset in unfinished)
 
 
 def vector(trend, plunge):
@@ -99,6 +125,23 @@ def check_counts(result, readings):
         north, east, down = vector(node["trend"], node["plunge"])
         count = sum(abs(n * north + e * east + d * down) >= least_cosine for n, e, d in poles)
         assert node["count"] == count, (node, count)
+
+
+def check_same_result(client, dataset, result):
+    assert client.get(f"{dataset}/result") == result, "the same readings gave another result"
+
+
+def check_spreadsheets(client, dataset, result):
+    grid = csv.DictReader(client.send(f"{dataset}/grid.csv").splitlines())
+    assert [int(row["count"]) for row in grid] == [node["count"] for node in result["nodes"]]
+    assert len(client.send(f"{dataset}/readings.csv").splitlines()) == 1 + MAX_READINGS
+
+
+def check_most_levels(client, flat, compared_with):
+    """Every flat bed is counted at the center, which is the last node."""
+    assert len(client.send(f"{flat}/levels.csv").splitlines()) == 1 + (MAX_READINGS + 9) // 3
+    both = client.get(f"{compared_with}/compare/{id_of(flat)}")
+    assert both["nodes"][-1]["right"]["count"] == MAX_READINGS
 
 
 def check_edge(client, team):
@@ -117,15 +160,13 @@ def id_of(dataset):
 
 def check_names(client, team, key):
     """A real XML parser has to accept the picture, whatever the name."""
-    flat = [{"dip_direction": 0, "dip": 0}] * 9
     for name, shown in [
         ('<script>A & "B"</script>', '<script>A & "B"</script>'),
         ("W" * 200, "W" * 27 + "\u2026"),
         ("a\x01\uffffb", "a\ufffd\ufffdb"),
         ("]]><!--\x00&#1;\ufffe", "]]><!--\ufffd&#1;\ufffd"),
     ]:
-        day = {"name": name, "kind": "bedding", "spacing": 90, "readings": flat}
-        added = Client().post("/tablet/datasets", day, key)["id"]
+        added = Client().post("/tablet/datasets", day_of([(0, 0)] * 9, name, 90), key)["id"]
         client.await_done(f"{team}/datasets/{added}")
         svg = client.send(f"{team}/datasets/{added}/net.svg?beside={added}&dots=1")
         picture = ElementTree.fromstring(svg)
@@ -140,6 +181,12 @@ def check_names(client, team, key):
             x, y, radius = (int(rim.get(part)) for part in ["cx", "cy", "r"])
             assert (int(box.get("x")), int(box.get("width"))) == (x - radius, 2 * radius)
             assert int(box.get("y")) > y + radius and box.find(f"{SVG}text").text == shown
+
+
+def scattered_fabric(rng):
+    return [
+        (round(rng.uniform(0, 360), 6), round(rng.uniform(0, 90), 6)) for _ in range(MAX_READINGS)
+    ]
 
 
 def uniform_fabric(rng):
@@ -192,6 +239,36 @@ def check_unfinished(client, dataset):
     assert client.get(dataset)["status"] != "done", "others weren't answered until it was done"
 
 
+def check_correction_outlasts_kill(server, client, dataset, finest_result):
+    client.await_done(dataset)
+    assert client.patch(dataset, {"spacing": 1})["status"] in ["queued", "running"]
+    server.kill()
+    server.start()
+    check_unfinished(client, dataset)
+    client.await_done(dataset)
+    assert len(finest_result["nodes"]) == 20_821
+    check_same_result(client, dataset, finest_result)
+
+
+def check_tablet_shares_result(key, uploaded_readings):
+    day = day_of(uploaded_readings[::-1])
+    assert Client().post("/tablet/datasets", day, key)["status"] == "done"
+
+
+def check_largest_refusals(client, team, key, readings):
+    one_too_many = rows_of(readings + readings[:1])
+    ditto_marks_at_end = rows_of(readings[2:]) + rows_of(readings[:2], '"')
+    for rows in [one_too_many, ditto_marks_at_end]:
+        check_refused(lambda: client.upload(team, rows, 1))
+    check_refused(lambda: Client().post("/tablet/datasets", day_of(readings[::-1] * 2), key))
+    check_refused(lambda: client.upload(team, "", 1, header="\xff" * NEARLY_MAX_BODY))  # not UTF-8
+
+
+def check_clean_stop(server):
+    server.process.terminate()
+    assert server.process.wait(40) == 0, "the server didn't stop cleanly"
+
+
 def check_largest_correction(client, dataset):
     """The request is small, but each new spacing has all the readings hashed again."""
     spacings = itertools.count(80)
@@ -240,30 +317,19 @@ def check_heavy_requests(client, team, key, dataset):
 
 def main():
     rng = random.Random(1)
-    scattered = [
-        (round(rng.uniform(0, 360), 6), round(rng.uniform(0, 90), 6)) for _ in range(MAX_READINGS)
-    ]
-    server = start()
+    scattered = scattered_fabric(rng)
+    server = Server()
     try:
+        server.start()
         ann = Client()
-        password = "a long password"
-        ann.post("/join", {"name": "ann", "password": password})
+        ann.post("/join", {"name": "ann", "password": PASSWORD})
         teams = [ann.found_team() for _ in range(BUSY_TEAMS)]
         quiet_team = ann.found_team()
 
         rows = rows_of(scattered)
         files = [rows, rows_of(uniform_fabric(rng))] + [rows] * (BUSY_TEAMS - 2)
-        with concurrent.futures.ThreadPoolExecutor(BUSY_TEAMS) as pool:
-            large = list(pool.map(lambda team, file: ann.upload(team, file, 1), teams, files))
-        server.kill()
-        server.wait()
-
-        # The unfinished jobs all start again together. A small one has to overtake every one.
-        server = start()
-        unfinished = [dataset for dataset in large if ann.get(dataset)["status"] != "done"]
-        assert len(unfinished) > WORKERS, "there's too little work to test fairness"
-        ann.await_done(ann.upload(quiet_team, rows_of(scattered[:300]), 5))
-        assert all(ann.get(dataset)["status"] == "running" for dataset in unfinished)
+        large = upload_at_once(ann, teams, files)
+        check_small_job_overtakes(server, ann, large, quiet_team, scattered[:300])
 
         # This file is close to the largest body, and its flat beds give the most levels.
         flat_rows = rows_of([(0, 0)] * MAX_READINGS, note="x" * 194)
@@ -274,50 +340,25 @@ def main():
 
         result = ann.get(f"{large[0]}/result")
         check_counts(result, scattered)
-        assert ann.get(f"{large[-1]}/result") == result
-        grid = csv.DictReader(ann.send(f"{large[0]}/grid.csv").splitlines())
-        assert [int(row["count"]) for row in grid] == [node["count"] for node in result["nodes"]]
-        assert len(ann.send(f"{flat}/levels.csv").splitlines()) == 1 + (MAX_READINGS + 9) // 3
-        assert len(ann.send(f"{large[0]}/readings.csv").splitlines()) == 1 + MAX_READINGS
-        both = ann.get(f"{large[0]}/compare/{id_of(flat)}")
-        assert both["nodes"][-1]["right"]["count"] == MAX_READINGS
-
+        check_same_result(ann, large[-1], result)
+        check_spreadsheets(ann, large[0], result)
+        check_most_levels(ann, flat, compared_with=large[0])
         check_edge(ann, quiet_team)
-
         refined = ann.upload(quiet_team, rows, 90)
-        ann.await_done(refined)
-        assert ann.patch(refined, {"spacing": 1})["status"] in ["queued", "running"]
-        server.kill()
-        server.wait()
-        server = start()
-        check_unfinished(ann, refined)
-        ann.await_done(refined)
-        assert len(result["nodes"]) == 20_821 and ann.get(f"{refined}/result") == result
+        check_correction_outlasts_kill(server, ann, refined, result)
 
-        key = ann.post(f"{teams[0]}/keys", {"label": "Tablet", "password": password})["key"]
-        readings = [{"dip_direction": direction, "dip": dip} for direction, dip in scattered[::-1]]
-        day = {"name": "Monday", "kind": "bedding", "spacing": 1, "readings": readings}
-        assert Client().post("/tablet/datasets", day, key)["status"] == "done"
-
-        for submit_bad in [
-            lambda: ann.upload(quiet_team, rows + rows_of(scattered[:1]), 1),
-            lambda: ann.upload(quiet_team, rows_of(scattered[2:]) + rows_of(scattered[:2], '"'), 1),
-            lambda: Client().post("/tablet/datasets", {**day, "readings": readings * 2}, key),
-            lambda: ann.upload(quiet_team, "", 1, header="\xff" * NEARLY_MAX_BODY),  # not UTF-8
-        ]:
-            check_refused(submit_bad)
-
+        key = ann.post(f"{teams[0]}/keys", {"label": "Tablet", "password": PASSWORD})["key"]
+        check_tablet_shares_result(key, scattered)
+        check_largest_refusals(ann, quiet_team, key, scattered)
         check_names(ann, teams[0], key)
         lines = ann.send(f"{left}/contours?interval=1")
-
-        server.terminate()
-        assert server.wait(40) == 0, "the server didn't stop cleanly"
+        check_clean_stop(server)
 
         # With one core, every caller shares it.
-        server = start(STET_CORES="1")
+        server.start(STET_CORES="1")
         check_heavy_requests(ann, teams[0], key, flat)
         check_largest_picture(ann, left, right)
-        assert ann.send(f"{left}/contours?interval=1") == lines
+        assert ann.send(f"{left}/contours?interval=1") == lines, "a restart changed the lines"
         check_largest_correction(ann, refined)
         check_largest_retry(ann, ann.found_team(), flat_rows)
     finally:
