@@ -3,14 +3,14 @@
 import error
 import settings
 import server/api_keys
-import server/http { Response }
+import server/http
 import server/jobs
 import server/private_rows { Private, Reader }
 import server/saved_state { Tx }
 import ./contours { Contours }
 import ./dataset { Dataset }
 import ./orientation { Reading }
-import ./state { State, database }
+import ./state { State }
 import ./tally { Source }
 import ./team { Role }
 import ./team_code { TeamCode }
@@ -49,36 +49,26 @@ pub fn Viewer.require_self_or_lead(self, user_id: Str) {
   if @user_id != user_id { @require_lead() }
 }
 
-// Returns the reply to a write in this team. A retry gets its first reply without the change's
-// checks being run, so that's withheld from someone who has since left the team or lost the role.
-pub fn screen_retry(
-  take reply: Response,
+// What someone has to be in a team, to be sent the reply to their write again.
+pub type Standing =
+  | member
+  | lead
+  | lead_or_self(Str)    // a lead, or the member who has this id
+  | lead_or_leaver(Str)  // the same, even if that member has left
+
+pub fn has_standing(
+  state: State,
   caller: http.SignedIn<Text>,
   team_id: Str,
-  require_role: fn(Viewer) fails error.Error,
-) -> Response {
-  if not reply.is_repeat { return reply }
-  require_role(viewer_for(database.state(), caller, team_id)) catch _ {
-    fail error.new_with_cause(
-      409,
-      "this write was already done, and its response isn't sent again. Fetch the current state instead",
-      :key_conflict,
-      code: "already_done",
-    )
+  standing: Standing,
+) -> Bool {
+  role = state.role(team_id, caller.id)
+  match standing {
+    :member => role is not none
+    :lead => role is some(:lead)
+    :lead_or_self(id) => role is some(:lead) or (role is not none and id == caller.id)
+    :lead_or_leaver(id) => role is some(:lead) or id == caller.id
   }
-
-  reply
-}
-
-// The same for taking someone out of a team, which those who took themselves out may retry.
-pub fn screen_removal_retry(
-  take reply: Response,
-  caller: http.SignedIn<Text>,
-  team_id: Str,
-  removed_id: Str,
-) -> Response {
-  if removed_id == caller.id { return reply }
-  screen_retry(reply, caller, team_id, viewer => viewer.require_lead())
 }
 
 // Looks inside a row that was found under the viewer's team.

@@ -14,7 +14,7 @@ import ./kamb { Circle }
 import ./orientation { Kind }
 import ./pages
 import ./readings_file
-import ./receipts { Attempt }
+import ./retries { Attempt }
 import ./state { State, database }
 import ./team { Name }
 
@@ -76,25 +76,15 @@ fn upload(
   team: Str,
   body: http.Later<multipart.Form>,
 ) -> Response {
-  // Outsiders are turned away before any work is done on their file.
+  // Outsiders are turned away before any work is done on their file, even on a retry.
   _ = access.viewer_for(database.state(), caller, team)
   key = request.header("idempotency-key")
   (submission, attempt) = request.compute(() => read_form(body.read(), key))
   wants_page = pages.is_wanted_by(request)
-  reply = database.write(request, caller, (state, tx) => {
-    viewer = access.writer_for(state, tx, team)
+  reply = retries.write_upload(request, caller, team, attempt, (state, tx, viewer) => {
     (id, dataset) = catalog.submit(edit state, edit tx, viewer.submitter(), submission)
-    details = json.encode(view(state, team, id, dataset))
-    if attempt is some(keyed) { receipts.keep(edit state, tx, viewer, keyed, details) }
-    http.json(201, details)
-  }) catch refusal {
-    if http.refusal_of(refusal) is not some(:already_done) { fail refusal }
-    first = database.read(request, state => {
-      receipts.first_reply(state, access.viewer_for(state, caller, team), try attempt)
-    })
-
-    http.json(201, first else fail refusal).as_repeat()
-  }
+    json.encode(view(state, team, id, dataset))
+  })
 
   if wants_page { http.redirect("/teams/{team}/upload") } else { reply }
 }
@@ -156,7 +146,7 @@ fn correct(
   id: Str,
   body: http.Later<Correction>,
 ) -> Response {
-  // Those who may not change it are turned away, whatever they sent.
+  // Those who may not change it are turned away, whatever they sent, even on a retry.
   saved = database.state()
   _ = access.viewer_for(saved, caller, team).dataset_to_edit(saved, id)
   correction = body.read()
@@ -168,12 +158,10 @@ fn correct(
 }
 
 fn delete(caller: SignedIn<Text>, request: Request, team: Str, id: Str) -> Response {
-  reply = database.write(request, caller, (state, tx) => {
+  retries.write(request, caller, team, retried_by: :member, (state, tx) => {
     catalog.delete(edit state, access.writer_for(state, tx, team), id)
     http.empty(204)
   })
-
-  access.screen_retry(reply, caller, team, _ => {})
 }
 
 // Sends a `changed` event at once, and again whenever the dataset or its status changes.

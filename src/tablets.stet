@@ -11,6 +11,7 @@ import ./dataset { Submission }
 import ./datasets
 import ./grid { Spacing }
 import ./orientation { Kind, Reading }
+import ./retries
 import ./state { database }
 import ./team { Name }
 
@@ -51,13 +52,11 @@ fn list_keys(caller: SignedIn<Text>, team: Str) -> KeyList {
 }
 
 fn revoke_key(caller: SignedIn<Text>, request: Request, team: Str, id: Str) -> Response {
-  reply = database.write(request, caller, (state, tx) => {
+  retries.write(request, caller, team, retried_by: :lead, (state, tx) => {
     access.writer_for(state, tx, team).require_lead()
     api_keys.revoke(edit tx, :team(team), id)
     http.empty(204)
   })
-
-  access.screen_retry(reply, caller, team, viewer => viewer.require_lead())
 }
 
 type DipDirection = F64 where 0.0 <= it <= 360.0
@@ -75,6 +74,7 @@ fn submit(caller: SignedIn<Text>, request: Request, body: http.Later<SentDataset
     Submission(sent.name, sent.kind, sent.spacing, readings)
   })
 
+  // The tablet may retry for as long as its key signs it in.
   database.write(request, caller, (state, tx) => {
     tablet = access.tablet_for(tx, caller)
     (id, dataset) = catalog.submit(edit state, edit tx, tablet, submission)

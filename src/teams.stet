@@ -4,6 +4,7 @@ import json { Json }
 import server/http { Created, Reply, Request, Response, SignedIn }
 import server/verbs { Verbs }
 import ./access
+import ./retries
 import ./state { database }
 import ./team { Name, Role }
 
@@ -23,15 +24,10 @@ data TeamList is Json { teams: List<TeamView> }
 
 fn create(caller: SignedIn<Text>, request: Request, new: NewTeam) -> Response {
   founder = access.founder_for(json.try_decode<Text>(new.code?.text() else "null"))
-  reply = database.write(request, caller, (state, tx) => {
+  retries.write_new_team(request, caller, retried_by: :lead, (state, tx) => {
     id = state.found_team(edit tx, founder, new.name)
     Created(TeamView { id, name: new.name, role: :lead }).respond()
   })
-
-  // On a retry, only the reply says which team it was.
-  body = reply.bytes() else panic("it has a body")
-  founded = json.decode<TeamView>(body) catch _ { panic("it's a team") }
-  access.screen_retry(reply, caller, founded.id, viewer => viewer.require_lead())
 }
 
 fn list(caller: SignedIn<Text>, request: Request) -> TeamList {
@@ -69,25 +65,21 @@ fn set_member(
   id: Str,
   seat: Seat,
 ) -> Response {
-  reply = database.write(request, caller, (state, tx) => {
+  retries.write(request, caller, team, retried_by: :lead_or_self(id), (state, tx) => {
     viewer = access.writer_for(state, tx, team)
     viewer.require_lead()
     account = error.found(tx.members.get(id))
     state.set_role(edit tx, viewer, account.id, seat.role)
     http.json_of(200, MemberView { id: account.id, name: account.name, role: seat.role })
   })
-
-  access.screen_retry(reply, caller, team, viewer => viewer.require_self_or_lead(id))
 }
 
 fn remove_member(caller: SignedIn<Text>, request: Request, team: Str, id: Str) -> Response {
-  reply = database.write(request, caller, (state, tx) => {
+  retries.write(request, caller, team, retried_by: :lead_or_leaver(id), (state, tx) => {
     viewer = access.writer_for(state, tx, team)
     viewer.require_self_or_lead(id)
     _ = error.found(state.role(team, id))
     state.set_role(edit tx, viewer, id, none)
     http.empty(204)
   })
-
-  access.screen_removal_retry(reply, caller, team, id)
 }
