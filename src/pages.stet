@@ -7,7 +7,7 @@ import server/http { IfSignedIn, Request, Response, SignedIn }
 import server/page
 import server/verbs { Verbs }
 import ./access
-import ./datasets { DatasetView }
+import ./details { Details }
 import ./nets { Options }
 import ./picture { Net }
 import ./state { State, database }
@@ -117,7 +117,7 @@ fn home(visitor: IfSignedIn<Text>, request: Request) -> Response {
 fn upload_page(caller: SignedIn<Text>, request: Request, team: Str) -> Response {
   database.read(request, state => {
     viewer = access.viewer_for(state, caller, team)
-    latest = datasets.newest(state, viewer, "", datasets_shown).items
+    latest = details.newest(state, viewer, "", datasets_shown).items
     respond_signed_in(state.team(viewer).name, """
       <form method="post" action="/teams/{team}/datasets" enctype="multipart/form-data">
         <label>Name <input name="name" required></label>
@@ -142,7 +142,7 @@ fn upload_page(caller: SignedIn<Text>, request: Request, team: Str) -> Response 
   })
 }
 
-fn row(team_id: Str, dataset: DatasetView) -> Html {
+fn row(team_id: Str, dataset: Details) -> Html {
   var links: Html = ""
   if dataset.status is :done {
     links = """
@@ -180,16 +180,10 @@ pub fn view_for(
 ) -> Response {
   viewer = access.viewer_for(state, caller, team)
   shown = nets.nets_of(state, viewer, id, options)
-  view_reply(team, id, shown, datasets.newest(state, viewer, "", datasets_shown).items, options)
+  view_reply(team, id, shown, details.newest(state, viewer, "", datasets_shown).items, options)
 }
 
-fn view_reply(
-  team: Str,
-  id: Str,
-  shown: [Net],
-  latest: [DatasetView],
-  options: Options,
-) -> Response {
+fn view_reply(team: Str, id: Str, shown: [Net], latest: [Details], options: Options) -> Response {
   title = shown.map(net => net.dataset.name).join(" beside ")
   form: Html = """
     <form method="get" action="/teams/{team}/datasets/{id}/view">
@@ -221,11 +215,11 @@ fn view_reply(
     """)
 }
 
-fn beside_choices(shown: [Net], latest: [DatasetView], beside: Str) -> List<Html> {
+fn beside_choices(shown: [Net], latest: [Details], beside: Str) -> List<Html> {
   var choices: List<Html> = ["<option value=''>Nothing</option>"]
   for dataset in latest {
     if dataset.status is not :done { continue }
-    DatasetView { id, name, spacing, .. } = dataset
+    Details { id, name, spacing, .. } = dataset
     choices.push(choice(id, name, spacing, id == beside))
   }
 

@@ -9,6 +9,7 @@ import ./access
 import ./catalog
 import ./dataset { Submission }
 import ./datasets
+import ./details { Details }
 import ./grid { Spacing }
 import ./orientation { Kind, Reading }
 import ./retries
@@ -78,6 +79,6 @@ fn submit(caller: SignedIn<Text>, request: Request, body: http.Later<SentDataset
   database.write(request, caller, (state, tx) => {
     tablet = access.tablet_for(tx, caller)
     (id, dataset) = catalog.submit(edit state, edit tx, tablet, submission)
-    http.json_of(201, datasets.view(state, tablet.team_id, id, dataset))
+    http.json_of(201, Details(state, tablet.team_id, id, dataset))
   })
 }
