@@ -3,7 +3,7 @@ import error
 import server/http { Anyone, NoLimit, Request, Response, SignedIn }
 import server/members
 import server/verbs { Verbs }
-import ./pages
+import ./browser
 import ./state { database }
 
 pub fn add_routes(edit router: http.Router<Text>) {
@@ -23,14 +23,14 @@ fn join(_: Anyone<NoLimit>, request: Request) -> Response {
 }
 
 fn log_in(_: Anyone<NoLimit>, request: Request) -> Response {
-  wants_page = pages.is_wanted_by(request)
+  wants_page = browser.wants_page(request)
   members.log_in(request, members.login_in(request, "name"), database, (_, member) => {
     if wants_page { http.redirect("/") } else { member.to_response() }
   })
 }
 
 fn log_out(caller: SignedIn<Text>, request: Request) -> Response {
-  reply = if pages.is_wanted_by(request) { http.redirect("/") } else { http.empty(204) }
+  reply = if browser.wants_page(request) { http.redirect("/") } else { http.empty(204) }
   members.log_out(request, caller, database, reply)
 }
 

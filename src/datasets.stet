@@ -6,10 +6,10 @@ import server/http { Request, Response, SignedIn }
 import server/updates
 import server/verbs { Verbs }
 import ./access
+import ./browser
 import ./catalog
 import ./dataset { Correction }
 import ./details { Details, Status }
-import ./pages
 import ./retries
 import ./state { State, database }
 import ./upload_form
@@ -36,7 +36,7 @@ fn upload(
   // Outsiders are turned away before any work is done on their file, even on a retry.
   _ = access.viewer_for(database.state(), caller, team)
   (submission, attempt) = upload_form.read(request, body)
-  wants_page = pages.is_wanted_by(request)
+  wants_page = browser.wants_page(request)
   reply = retries.write_upload(request, caller, team, attempt, (state, tx, viewer) => {
     (id, dataset) = catalog.submit(edit state, edit tx, viewer.submitter(), submission)
     json.encode(Details(state, team, id, dataset))

@@ -54,3 +54,10 @@ pub fn newest(state: State, viewer: Viewer, cursor: Str, limit: Int) -> store.Pa
     ((team_id, id), stored) => Details(state, team_id, id, viewer.open(stored)),
   )
 }
+
+const latest_count = 50
+
+// Returns the datasets that a page lists or offers.
+pub fn latest(state: State, viewer: Viewer) -> List<Details> {
+  newest(state, viewer, "", latest_count).items
+}

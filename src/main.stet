@@ -16,10 +16,12 @@ import ./catalog
 import ./datasets
 import ./downloads
 import ./kamb
+import ./net_page
 import ./nets
 import ./pages
 import ./privacy
 import ./receipts
+import ./refusals
 import ./results
 import ./state { database }
 import ./tablets
@@ -61,6 +63,7 @@ fn add_routes(edit router: http.Router<Text>) {
   nets.add_routes(edit router)
   tablets.add_routes(edit router)
   pages.add_routes(edit router)
+  net_page.add_routes(edit router)
   workers.start(edit router)
   receipts.start_expiring(edit router)
   router.health("/healthz", () => true)
@@ -96,7 +99,7 @@ fn main() {
         port,
         http_config,
         sign_in,
-        pages.refuse,
+        refusals.refuse,
         add_routes,
         store: database.upkeep(),
       )

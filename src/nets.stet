@@ -16,10 +16,12 @@ pub fn add_routes(edit router: http.Router<Text>) {
 }
 
 // Options are kept as they were written, and judged once the caller and the datasets have been.
+// Only one that's sent twice is refused sooner, by the library.
 pub data LineOptions is http.Query { interval: Text = "" }
 pub data Options is http.Query { interval: Text = "", dots: Text = "", beside: Text = "" }
 
-pub fn Options.has_dots(self) -> Bool {
+// Returns whether to plot each reading, or fails with 400.
+pub fn Options.read_dots(self) -> Bool {
   error.check(@dots == "" or @dots == "1", "dots must be 1, or empty")
   @dots == "1"
 }
@@ -82,7 +84,7 @@ pub fn picture_for(
 ) -> Response {
   viewer = access.viewer_for(state, caller, team)
   var nets = nets_of(state, viewer, id, options)
-  if options.has_dots() {
+  if options.read_dots() {
     nets[0].dotted = viewer.readings(state, id)
     if nets.size > 1 { nets[1].dotted = viewer.readings(state, options.beside) }
   }
