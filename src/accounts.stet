@@ -6,14 +6,18 @@ import server/verbs { Verbs }
 import ./browser
 import ./state { database }
 
+const login_route = "POST /login"
+const logout_route = "POST /logout"
+pub const browser_routes: List<Text> = [login_route, logout_route]
+
 pub fn add_routes(edit router: http.Router<Text>) {
-  router.write("POST /logout", log_out)
+  router.write(logout_route, log_out)
   router.read("GET /me", show_account)
 
   // These hash a password, so they get a longer time limit.
   router.with(members.slow, group => {
     group.write("POST /join", join)
-    group.write("POST /login", log_in)
+    group.write(login_route, log_in)
   })
 }
 

@@ -151,6 +151,16 @@ test "a net's page shows a bad interval above its form, but bad dots are refused
   })
 }
 
+test "a HEAD is refused as its GET is" {
+  with_net((_, team, dataset) => {
+    stranger = in_browser(anonymous())
+    for path in ["{team}/upload", "{dataset}/grid.csv", "{team}/datasets"] {
+      expect stranger.call("HEAD", path, "").header("content-type")
+        == stranger.get(path).header("content-type")
+    }
+  })
+}
+
 test "the routes for programs refuse with JSON, even in a browser" {
   with_net((_, team, dataset) => {
     for path in ["/me", "/teams", "{team}/datasets", dataset, "{dataset}/result", "/nowhere"] {

@@ -18,8 +18,11 @@ import ./upload_form
 // and read it in `request.compute`, or other teams have to wait while it's decoded.
 pub const large_body = http.Options { max_body: 20_000_000, cpu: 2s }
 
+const upload_route = "POST /teams/:team/datasets"
+pub const browser_routes: List<Text> = [upload_route]
+
 pub fn add_routes(edit router: http.Router<Text>) {
-  router.with(large_body, group => group.write("POST /teams/:team/datasets", upload))
+  router.with(large_body, group => group.write(upload_route, upload))
   router.read("GET /teams/:team/datasets", list)
   router.read("GET /teams/:team/datasets/:id", show)
   router.write("PATCH /teams/:team/datasets/:id", correct)

@@ -9,10 +9,15 @@ import ./dataset { Dataset }
 import ./orientation { Reading }
 import ./state { State, database }
 
+const grid_route = "GET /teams/:team/datasets/:id/grid.csv"
+const levels_route = "GET /teams/:team/datasets/:id/levels.csv"
+const readings_route = "GET /teams/:team/datasets/:id/readings.csv"
+pub const browser_routes: List<Text> = [grid_route, levels_route, readings_route]
+
 pub fn add_routes(edit router: http.Router<Text>) {
-  router.read("GET /teams/:team/datasets/:id/grid.csv", download_grid)
-  router.read("GET /teams/:team/datasets/:id/levels.csv", download_levels)
-  router.read("GET /teams/:team/datasets/:id/readings.csv", download_readings)
+  router.read(grid_route, download_grid)
+  router.read(levels_route, download_levels)
+  router.read(readings_route, download_readings)
 }
 
 fn download_grid(caller: SignedIn<Text>, request: Request, team: Str, id: Str) -> Response {

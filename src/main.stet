@@ -69,6 +69,15 @@ fn add_routes(edit router: http.Router<Text>) {
   router.health("/healthz", () => true)
 }
 
+// The forms, the pages and the downloads, whose refusals a browser is shown as pages. A group's
+// `with_errors` wouldn't do, since it never sees a 401, a 413 or a 5xx.
+const browser_routes: List<Text> = accounts.browser_routes
+  + datasets.browser_routes
+  + downloads.browser_routes
+  + nets.browser_routes
+  + pages.browser_routes
+  + net_page.browser_routes
+
 fn sign_in(request: http.SignInRequest) -> auth.SignIn<Text> {
   members.identify_caller(request, database.members())
 }
@@ -99,7 +108,7 @@ fn main() {
         port,
         http_config,
         sign_in,
-        refusals.refuse,
+        (request, failure) => refusals.refuse(request, failure, browser_routes),
         add_routes,
         store: database.upkeep(),
       )

@@ -9,9 +9,10 @@ import ./nets { Options }
 import ./picture { Net }
 import ./state { database }
 
-pub fn add_routes(edit router: http.Router<Text>) {
-  router.read("GET /teams/:team/datasets/:id/view", show)
-}
+const view_route = "GET /teams/:team/datasets/:id/view"
+pub const browser_routes: List<Text> = [view_route]
+
+pub fn add_routes(edit router: http.Router<Text>) { router.read(view_route, show) }
 
 fn show(
   caller: SignedIn<Text>,

@@ -10,9 +10,12 @@ import ./outline { Line }
 import ./picture { Net }
 import ./state { State, database }
 
+const picture_route = "GET /teams/:team/datasets/:id/net.svg"
+pub const browser_routes: List<Text> = [picture_route]
+
 pub fn add_routes(edit router: http.Router<Text>) {
   router.read("GET /teams/:team/datasets/:id/contours", show_lines)
-  router.read("GET /teams/:team/datasets/:id/net.svg", show_picture)
+  router.read(picture_route, show_picture)
 }
 
 // Options are kept as they were written, and judged once the caller and the datasets have been.

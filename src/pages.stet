@@ -7,9 +7,13 @@ import ./browser
 import ./details { Details }
 import ./state { database }
 
+const home_route = "GET /"
+const team_route = "GET /teams/:team/upload"
+pub const browser_routes: List<Text> = [home_route, team_route]
+
 pub fn add_routes(edit router: http.Router<Text>) {
-  router.read("GET /", home)
-  router.read("GET /teams/:team/upload", upload_page)
+  router.read(home_route, home)
+  router.read(team_route, upload_page)
 }
 
 fn home(visitor: IfSignedIn<Text>, request: Request) -> Response {

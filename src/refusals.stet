@@ -5,23 +5,13 @@ import markup
 import server/http { Request, Response }
 import ./browser
 
-// These are the forms, the pages and the downloads. The other routes are for programs.
-fn is_for_browsers(request: Request) -> Bool {
-  match request.route() {
-    "/login" | "/logout" | "/" | "/teams/:team/upload" => true
-    "/teams/:team/datasets" => request.method == "POST"
-    route => route.strip_prefix("/teams/:team/datasets/:id/")
-      is some("view" | "net.svg" | "grid.csv" | "levels.csv" | "readings.csv")
-  }
-}
-
 data Refusal is Json { message: Text }
 
 // A page takes its words from the JSON, so it tells no more, and has the sentence that the library
 // gives only there for a wrong password.
-pub fn refuse(request: Request, failure: error.Error) -> Response {
+pub fn refuse(request: Request, failure: error.Error, browser_routes: [Text]) -> Response {
   coded = http.coded_errors(request, failure)
-  if not (is_for_browsers(request) and browser.wants_page(request)) { return coded }
+  if not (browser_routes.has(route_of(request)) and browser.wants_page(request)) { return coded }
 
   body = coded.bytes() else panic("it has a body")
   refusal = json.decode<Refusal>(body) catch _ { panic("it has a message") }
@@ -40,4 +30,13 @@ pub fn refuse(request: Request, failure: error.Error) -> Response {
       """,
     coded.status,
   )
+}
+
+// Returns the request's route as it was added. A GET's route also answers HEAD.
+fn route_of(request: Request) -> Text {
+  if request.method == "HEAD" {
+    "GET {request.route()}"
+  } else {
+    "{request.method} {request.route()}"
+  }
 }
