@@ -1,23 +1,15 @@
 // Reads an orientation file, which is CSV with a header row.
 import csv
 import error
+import ./csv_lines { BadLineEnd, Lines, Rows }
 import ./kamb { max_readings }
 import ./orientation { Kind, Reading }
-
-const max_columns = 1_000
 
 // Returns every reading in the file, or fails with a 400 that says which line is wrong. Columns
 // other than the two angles are ignored.
 pub fn parse(file: [u8], kind: Kind) -> List<Reading> fails error.Error {
   text = ascii_of(file)
-  read_rows(find_sheet(text, kind)) catch csv.ParseError(problem) { fail refusal_of(problem) }
-}
-
-fn refusal_of(problem: csv.ParseError) -> error.Error {
-  if problem.kind is not :unclosed_quote { return problem.error() }
-  error.bad_request(
-    "line {problem.line} has a quote that isn't closed, and a cell can't span lines, so a ditto mark or a line break in a note has to go"
-  )
+  read_rows(find_sheet(text, kind)) catch BadLineEnd(bad) { fail bad.refusal }
 }
 
 const byte_order_mark = "\u{feff}"
@@ -35,55 +27,38 @@ fn ascii_of(file: [u8]) -> Text {
 }
 
 // A file whose header has been read.
-data Sheet {
-  rows: csv.Reader,
-  separator: csv.Separator,
-  width: Size,
-  direction_at: Size,
-  dip_at: Size,
+data Sheet { rows: Rows, width: Size, direction_at: Size, dip_at: Size }
+
+// The separator is the first that gives a header with both headings. If none does, the refusal is
+// that of the likeliest. But a `BadLineEnd` wins at once, since no separator could mend it, and a
+// wrong one may have failed on a good line above it.
+fn find_sheet(text: Str, kind: Kind) -> Sheet fails BadLineEnd | error.Error {
+  lines = Lines(text)
+  var refusals = List<error.Error>()
+  for separator in separators_by_likelihood(text) {
+    return read_header(lines.rows(separator), kind) catch error.Error(refusal) {
+      refusals.push(refusal)
+      continue
+    }
+  }
+
+  fail refusals[0]
 }
 
 const separators: List<csv.Separator> = [',', ';', '\t', '|']
 
-// Commas in other columns can mislead the guess, so a separator that gives both headings overrules
-// one that doesn't. So does one that finds an open quote, which the others take for a stray one, or
-// a lone CR, which the others may not read as far as.
-fn find_sheet(text: Str, kind: Kind) -> Sheet {
-  (guess, lines) = (csv.guess_separator(text), through_open_quote(text))
-  open_sheet(lines, guess, kind) catch refusal {
-    for separator in separators.filter(other => other != guess) {
-      return open_sheet(lines, separator, kind) catch other {
-        if other is csv.ParseError { kind: :unclosed_quote | :bare_cr, .. } { fail other }
-        continue
-      }
-    }
-
-    fail refusal
-  }
+// Commas in other columns can mislead the guess, so the others come after it.
+fn separators_by_likelihood(text: Str) -> List<csv.Separator> {
+  guess = csv.guess_separator(text)
+  [guess] + separators.filter(other => other != guess)
 }
 
-// Every row is one line, but the CSV reader would let a ditto mark open a cell that runs on to the
-// next one. So the text ends at the first LF or CR that's inside quotes, and the reader then
-// refuses that line, unless an earlier one is bad. Outside quotes, it refuses a lone CR by itself.
-fn through_open_quote(text: Str) -> Str {
-  var is_open = false
-  for at, byte in text.bytes {
-    if byte == '"' { is_open = not is_open }
-    if is_open and byte is '\n' | '\r' { return text[..at + 1] }
-  }
+fn read_header(take rows: Rows, kind: Kind) -> Sheet {
+  error.check(rows.next(), "the file is empty")
 
-  text
-}
-
-fn open_sheet(text: Str, separator: csv.Separator, kind: Kind) -> Sheet {
-  var rows = csv.reader(text, separator)
-  rows.max_cells = max_columns
-  error.check(next_filled(edit rows, separator), "the file is empty")
-
-  headings = rows.row.map(plain_heading)
+  headings = rows.reader.row.map(plain_heading)
   Sheet {
     rows,
-    separator,
     width: headings.size,
     direction_at: find_column(headings, kind, "dipdirection", "trend"),
     dip_at: find_column(headings, kind, "dip", "plunge"),
@@ -91,31 +66,24 @@ fn open_sheet(text: Str, separator: csv.Separator, kind: Kind) -> Sheet {
 }
 
 fn read_rows(take sheet: Sheet) -> List<Reading> {
-  Sheet { separator, width, direction_at, dip_at, .. } = sheet
+  Sheet { width, direction_at, dip_at, .. } = sheet
   var rows = sheet.rows
   var readings = List<Reading>()
-  while next_filled(edit rows, separator) {
+  while rows.next() {
+    cells = rows.reader.row
+    line = rows.reader.line
+
     // An extra cell may be a decimal comma that has shifted the columns.
-    error.check(rows.row.size == width, "line {rows.line} doesn't have a cell for each heading")
+    error.check(cells.size == width, "line {line} doesn't have a cell for each heading")
     error.check(readings.size < max_readings, "the file has over {max_readings} readings")
-    reading = reading_of(rows.row[direction_at], rows.row[dip_at]) else fail error.bad_request(
-      "line {rows.line} needs a dip direction of 0 to 360 and a dip of 0 to 90"
+    reading = reading_of(cells[direction_at], cells[dip_at]) else fail error.bad_request(
+      "line {line} needs a dip direction of 0 to 360 and a dip of 0 to 90"
     )
 
     readings.push(reading)
   }
 
   readings
-}
-
-// Moves on to the next row that isn't blank, or returns false if there's none.
-fn next_filled(edit rows: csv.Reader, separator: csv.Separator) -> Bool {
-  while rows.next() {
-    // Two ditto marks with a tab between them are read as one cell, which holds just that tab.
-    if not rows.row.all(cell => cell.is_blank() and not cell.has(separator)) { return true }
-  }
-
-  false
 }
 
 // "Dip direction", "dip_direction" and "DipDirection" are all the same heading.
