@@ -119,13 +119,38 @@ pub State is saved_state.Stored {
     State { teams: _, datasets: _, readings: _, contourings: _, results: _, receipts: _ } = after
 
     team_rules(before, after, edit tx)
-    dataset_rules(before, after, edit tx)
+    dataset_access_rules(before, after, edit tx)
+    readings_rules(before, after, edit tx)
+    quota_rules(before, after, edit tx)
     contouring_rules(before, after, edit tx)
     receipt_rules(before, after, edit tx)
 
-    // This never runs. It's proved of every route and job.
+    // These never run, since a rule can't look inside a row. They're proved of every route and job.
     if not tx.skips_proof {
+      proved require is_changed_by_submitter_or_lead(before, after, tx.user_id)
+      proved require keeps_fixed_fields(before, after)
       proved require if is_valid(before) { is_valid(after) }
+    }
+  }
+}
+
+// Removing a dataset counts as changing it.
+spec fn is_changed_by_submitter_or_lead(before: State, after: State, user_id: Str) -> Bool {
+  every key: Key {
+    if inside(before.datasets.row(key)) is some(was)
+        and inside(after.datasets.row(key)) != some(was) {
+      was.submitted_by == user_id or before.role(key.0, user_id) is some(:lead)
+    }
+  }
+}
+
+spec fn keeps_fixed_fields(before: State, after: State) -> Bool {
+  every key: Key {
+    if inside(before.datasets.row(key)) is some(was)
+        and inside(after.datasets.row(key)) is some(now) {
+      now.reading_count == was.reading_count
+        and now.submitted_by == was.submitted_by
+        and now.submitted_at == was.submitted_at
     }
   }
 }
@@ -161,7 +186,7 @@ fn is_by_tablet(tx: Tx, team_id: Str) -> Bool {
   api_keys.list(tx.members, :team(team_id)).any(key => tx.user_id == "key:{key.id}")
 }
 
-fn dataset_rules(before: State, after: State, edit tx: Tx) {
+fn dataset_access_rules(before: State, after: State, edit tx: Tx) {
   by_own_team = after.datasets.all_changes(before.datasets, ((team_id, _), old_row, _) => {
     before.role(team_id, tx.user_id) is not none or (old_row is none and is_by_tablet(tx, team_id))
   })
@@ -177,34 +202,15 @@ fn dataset_rules(before: State, after: State, edit tx: Tx) {
     tx.keeps_rule("only a member of its team changes or removes a dataset", by_members)
   proved require kept_by_members
 
-  // These can't run, since a rule can't look inside a row.
-  if not tx.skips_proof {
-    // Only its submitter or a lead changes or removes a dataset.
-    proved require every key: Key {
-      if inside(before.datasets.row(key)) is some(was)
-          and inside(after.datasets.row(key)) != some(was) {
-        was.submitted_by == tx.user_id or before.role(key.0, tx.user_id) is some(:lead)
-      }
-    }
-
-    // A change leaves its number of readings, who submitted it and when.
-    proved require every key: Key {
-      if inside(before.datasets.row(key)) is some(was)
-          and inside(after.datasets.row(key)) is some(now) {
-        now.reading_count == was.reading_count
-          and now.submitted_by == was.submitted_by
-          and now.submitted_at == was.submitted_at
-      }
-    }
-  }
-
   in_own_team = after.datasets.all_changes(before.datasets, (key, _, new_row) => {
     new_row is none or new_row?.owner == some(key.0)
   })
 
   kept_in_team = tx.keeps_rule("a dataset belongs to its team", in_own_team)
   proved require kept_in_team
+}
 
+fn readings_rules(before: State, after: State, edit tx: Tx) {
   with_dataset = after.readings.all_changes(before.readings, (key, _, _) => {
     before.datasets.has(key) != after.datasets.has(key)
   })
@@ -217,7 +223,9 @@ fn dataset_rules(before: State, after: State, edit tx: Tx) {
   kept_together =
     tx.keeps_rule("readings come and go with their dataset", with_dataset and has_readings)
   proved require kept_together
+}
 
+fn quota_rules(before: State, after: State, edit tx: Tx) {
   within_quota = after.datasets.all_new_values(
     before.datasets,
     row => row.owner,
