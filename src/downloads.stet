@@ -26,7 +26,7 @@ fn download_grid(caller: SignedIn<Text>, request: Request, team: Str, id: Str) -
 
 pub fn grid_for(state: State, caller: SignedIn<Text>, team: Str, id: Str) -> Response {
   (dataset, found) = access.viewer_for(state, caller, team).contoured(state, id)
-  grid_file(dataset, found)
+  grid_sheet(dataset, found)
 }
 
 fn download_levels(caller: SignedIn<Text>, request: Request, team: Str, id: Str) -> Response {
@@ -35,7 +35,7 @@ fn download_levels(caller: SignedIn<Text>, request: Request, team: Str, id: Str)
 
 pub fn levels_for(state: State, caller: SignedIn<Text>, team: Str, id: Str) -> Response {
   (dataset, found) = access.viewer_for(state, caller, team).contoured(state, id)
-  levels_file(dataset, found)
+  levels_sheet(dataset, found)
 }
 
 fn download_readings(caller: SignedIn<Text>, request: Request, team: Str, id: Str) -> Response {
@@ -44,7 +44,7 @@ fn download_readings(caller: SignedIn<Text>, request: Request, team: Str, id: St
 
 pub fn readings_for(state: State, caller: SignedIn<Text>, team: Str, id: Str) -> Response {
   viewer = access.viewer_for(state, caller, team)
-  readings_file(viewer.dataset(state, id), viewer.readings(state, id))
+  readings_sheet(viewer.dataset(state, id), viewer.readings(state, id))
 }
 
 // Every other cell is a number of ours, so there's nothing that a spreadsheet could run. A writer
@@ -59,7 +59,7 @@ fn sheet_with(headings: [Text]) -> csv.Writer {
 // inside them.
 
 // `level` is the highest contour that the node reaches, in sigmas, or 0 if it's below them all.
-fn grid_file(dataset: Dataset, found: Contours) -> Response {
+fn grid_sheet(dataset: Dataset, found: Contours) -> Response {
   claim result.status == 200
 
   var sheet = sheet_with(["trend", "plunge", "x", "y", "count", "sigmas", "level"])
@@ -79,7 +79,7 @@ fn grid_file(dataset: Dataset, found: Contours) -> Response {
   sheets.download("{dataset.name} grid.csv", sheet)
 }
 
-fn levels_file(dataset: Dataset, found: Contours) -> Response {
+fn levels_sheet(dataset: Dataset, found: Contours) -> Response {
   claim result.status == 200
 
   var sheet = sheet_with(["level", "count"])
@@ -90,8 +90,8 @@ fn levels_file(dataset: Dataset, found: Contours) -> Response {
   sheets.download("{dataset.name} levels.csv", sheet)
 }
 
-// This can be uploaded again, as to try another spacing.
-fn readings_file(dataset: Dataset, readings: [Reading]) -> Response {
+// It has the headings that an upload needs.
+fn readings_sheet(dataset: Dataset, readings: [Reading]) -> Response {
   claim result.status == 200
 
   var sheet = sheet_with(["dip_direction", "dip"])

@@ -16,7 +16,8 @@ import ./state { Key, State }
 // A GET of /teams/:team/datasets/:id, or of a path below it.
 pub data Get { caller: SignedIn<Text>, team: Text, id: Text }
 
-// A new value for one row of any table that has a team's data. None removes the row.
+// A new value for one row of the four tables that a dataset is kept in. None removes the row. These
+// proofs leave out receipts, which only a retry of an upload reads, and the teams themselves.
 pub type Row =
   | dataset(Private<Dataset>?)
   | readings(Private<List<Reading>>?)
