@@ -51,16 +51,7 @@ fn encode(codes: [u64], spacing: Spacing) -> List<u8> {
   bytes
 }
 
-// The order of the readings makes no difference to their fingerprint.
-pub proof fn order_is_ignored(a: [Reading], b: [Reading], kind: Kind, spacing: Spacing) {
-  require is_permutation(a, b)
-
-  claim fingerprint(a, kind, spacing) == fingerprint(b, kind, spacing) by {
-    same_axes_have_one_fingerprint(a, b, kind, kind, spacing)
-  }
-}
-
-// Nor does the way that they're written, if they plot as the same axes.
+// Readings that plot as the same axes have one fingerprint, whatever their order or spelling.
 pub proof fn same_axes_have_one_fingerprint(
   a: [Reading],
   b: [Reading],
